@@ -1,0 +1,33 @@
+// The user's vehicle classes. A class says how its axles are spaced, and what it may weigh.
+import ./units { Kilograms, max_axles, Name, Spacing }
+
+// Both ends are included.
+pub data SpacingRange { low: Spacing, high: Spacing } where low <= high
+
+pub data Limits {
+  gross: Kilograms,
+  axle: Kilograms,     // For each axle, whether or not it's in a group.
+  tandem: Kilograms?,  // For a group of two axles.
+  tridem: Kilograms?,  // For a group of three or more.
+}
+
+// There's a range for each gap between two axles, from the front.
+pub data Class { name: Name, spacings: List<SpacingRange>, limits: Limits }
+  where 1 <= spacings.size < max_axles
+
+pub fn Class.fits(self, spacings: [Int]) -> Bool {
+  spacings.size == @spacings.size
+    and every i in 0..spacings.size { @spacings[i].low <= spacings[i] <= @spacings[i].high }
+}
+
+// Whether some vehicle would fit both classes.
+pub fn Class.overlaps(self, other: Class) -> Bool {
+  @spacings.size == other.spacings.size and every i in 0..@spacings.size {
+    @spacings[i].low <= other.spacings[i].high and other.spacings[i].low <= @spacings[i].high
+  }
+}
+
+// The table refuses classes that overlap, so their order can't decide a vehicle's limits.
+pub proof fn only_overlapping_classes_share_a_vehicle(a: Class, b: Class, spacings: [Int]) {
+  claim if a.fits(spacings) and b.fits(spacings) { a.overlaps(b) }
+}

@@ -1,0 +1,21 @@
+// Why a request was rejected. A rejected request changes nothing.
+import ./units { Name }
+
+pub type Rejection =
+  | unknown               // There's no such command.
+  | args                  // It has too many or too few words, or a field that it doesn't take.
+  | bad(field: Text)      // This argument is left out, repeated, malformed or out of range.
+  | missing               // There's no such class.
+  | overlap(class: Name)  // A vehicle could fit both the new class and this one.
+  | full                  // There's no room for another class.
+
+pub fn Rejection.reply(self) -> Text {
+  match self {
+    :unknown => "ERR unknown"
+    :args => "ERR args"
+    :bad(field) => "ERR bad {field}"
+    :missing => "ERR missing"
+    :overlap(class) => "ERR overlap {class}"
+    :full => "ERR full"
+  }
+}

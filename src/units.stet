@@ -1,0 +1,16 @@
+// The quantities that callers give. Each one's range is part of its type, so it's checked once,
+// where it's read. The ranges are far wider than any road vehicle needs.
+
+pub const max_axles = 20
+
+pub type Kilograms = Int where 0 <= it <= 1_000_000
+
+// From one axle to the next, in millimeters. Wheels any closer would touch.
+pub type Spacing = Int where 600 <= it <= 20_000
+
+// A class's name or a truck's plate.
+pub type Name = Text where is_name(it)
+
+fn is_name(text: Str) -> Bool {
+  1 <= text.size <= 32 and text.bytes.all(c => c is 'a'..='z' | 'A'..='Z' | '0'..='9' | '-')
+}
