@@ -8,6 +8,9 @@ pub type Kilograms = Int where 0 <= it <= 1_000_000
 // From one axle to the next, in millimeters. Wheels any closer would touch.
 pub type Spacing = Int where 600 <= it <= 20_000
 
+pub type Kmh = Decimal(1)
+pub type Speed = Kmh where 0.1 <= it <= 200
+
 // A class's name or a truck's plate.
 pub type Name = Text where is_name(it)
 

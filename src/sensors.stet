@@ -1,0 +1,30 @@
+// The lane's sensors, and what they report. This is all that the scale learns of a vehicle.
+import ./units { Kilograms, Kmh }
+
+// From the first weighing strip to the second, in millimeters. It's less than any Spacing, so an
+// axle has crossed both before the next one arrives.
+pub const strip_gap = 500
+
+// At 0.1 km/h, a millimeter takes this long.
+const time_per_mm_at_a_crawl = 36ms
+
+pub type Strip = first | second
+
+pub type Event =
+  | loop_occupied
+  | hit(strip: Strip, load: Kilograms)  // An axle crossed a strip, in either direction.
+  | standstill                          // What's on the loop has stopped moving.
+  | loop_cleared
+
+// `at` counts from when the vehicle reached the loop.
+pub data Signal { at: Duration, event: Event }
+
+pub spec fn has_standstill(signals: [Signal]) -> Bool {
+  any signal in signals { signal.event is :standstill }
+}
+
+pub fn travel_time(millimeters: Int, speed: Kmh) -> Duration {
+  require speed > 0
+
+  time_per_mm_at_a_crawl * millimeters / speed.units
+}

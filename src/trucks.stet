@@ -1,0 +1,136 @@
+// A scripted vehicle, and the signals that it makes as it crosses the strips.
+import ./sensors { Event, has_standstill, Signal, Strip, strip_gap, travel_time }
+import ./units { Kilograms, max_axles, Name, Spacing, Speed }
+
+pub const max_steps = 32
+
+// A truck is on the loop while any axle is within this many millimeters of the strips.
+const loop_reach = 2_000
+
+// How far the front axle is past the first strip, in millimeters.
+pub type Position = Int where 0 <= it <= max_axles * 20_000
+pub type Pause = Duration where 1ms <= it <= 1h
+
+pub type Step =
+  | move_to(Position)  // The truck reverses if that's behind it.
+  | stop(Pause)
+  | set_speed(Speed)
+
+// What the driver's papers say that the truck weighs.
+pub data Declaration { tare: Kilograms, cargo: Kilograms }
+
+// The script begins as the front axle reaches the first strip. When it ends, the truck drives on.
+pub data Truck {
+  plate: Name,
+  declaration: Declaration,
+  axles: List<Kilograms>,
+  spacings: List<Spacing>,
+  speed: Speed,
+  script: List<Step> = [],
+}
+  where 2 <= axles.size <= max_axles
+    and spacings.size == axles.size - 1
+    and script.size <= max_steps
+
+// The position at which the last axle is on the second strip.
+pub fn Truck.last_position(self) -> Int { @spacings.sum() + strip_gap }
+
+// Whether the script is all played on the strips.
+pub fn Truck.stays_on_strips(self) -> Bool {
+  @script.all(step => step is not :move_to(position) or position <= @last_position())
+}
+
+pub spec fn Truck.stops_or_reverses(self) -> Bool {
+  any j in 0..@script.size { is_stop_or_reversal(@script, j) }
+}
+
+spec fn is_stop_or_reversal(script: [Step], j: Int) -> Bool {
+  script.get(j) is some(:stop(_))
+    or (script.get(j) is some(:move_to(later))
+      and any i in 0..j { script.get(i) is some(:move_to(earlier)) and later < earlier })
+}
+
+// Returns the signals in the order of their times.
+pub fn Truck.cross(self) -> List<Signal> {
+  claim if @stops_or_reverses() { has_standstill(result) }
+
+  var drive = Drive { marks: @marks(), speed: @speed }
+  drive.report(:loop_occupied)
+  drive.move_to(0)
+  for done, step in @script {
+    // Until it has stood still, the truck has only gone forward.
+    invariant has_standstill(drive.signals)
+      or (not drive.is_reversing and every j in 0..done {
+        not is_stop_or_reversal(@script, j)
+          and if @script[j] is :move_to(earlier) { earlier <= drive.position }
+      })
+
+    match step {
+      :move_to(position) => drive.move_to(position)
+      :stop(pause) => drive.stop(pause)
+      :set_speed(speed) => drive.speed = speed
+    }
+  }
+
+  drive.move_to(@last_position() + loop_reach)
+  drive.report(:loop_cleared)
+  drive.signals
+}
+
+// A position at which one of the truck's axles is on a strip.
+data Mark { position: Int, strip: Strip, load: Kilograms }
+
+// They're in the order of their positions.
+fn Truck.marks(self) -> List<Mark> {
+  var marks = List<Mark>()
+  for index, load in @axles {
+    position = @spacings[..index].sum()
+    marks.push(Mark { position, strip: :first, load })
+    marks.push(Mark { position: position + strip_gap, strip: :second, load })
+  }
+
+  marks
+}
+
+// A truck partway across.
+type Drive {
+  marks: List<Mark>,
+  speed: Speed,
+  position: Int = -loop_reach,
+  is_reversing: Bool = false,
+  now: Duration = 0s,
+  signals: List<Signal> = [],
+}
+
+fn Drive.report(edit self, event: Event) { @signals.push(Signal { at: @now, event }) }
+
+fn Drive.stop(edit self, pause: Pause) {
+  @report(:standstill)
+  @now += pause
+}
+
+fn Drive.move_to(edit self, target: Int) {
+  claim @position == target
+  claim if has_standstill(old @signals) { has_standstill(@signals) }
+  claim if not old @is_reversing {
+    if target < old @position { has_standstill(@signals) } else { not @is_reversing }
+  }
+
+  if target == @position { return }
+
+  // A truck can't change direction without standing still for an instant.
+  if (target < @position) != @is_reversing { @report(:standstill) }
+  @is_reversing = target < @position
+
+  // An axle that's exactly on a strip has crossed it, and hits it again if it backs off.
+  (low, high) = (min(@position, target), max(@position, target))
+  var crossed = @marks.filter(mark => low < mark.position <= high)
+  if @is_reversing { crossed.reverse() }
+  for mark in crossed {
+    at = @now + travel_time((mark.position - @position).abs(), @speed)
+    @signals.push(Signal { at, event: :hit(mark.strip, mark.load) })
+  }
+
+  @now += travel_time(high - low, @speed)
+  @position = target
+}
