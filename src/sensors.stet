@@ -1,5 +1,5 @@
 // The lane's sensors, and what they report. This is all that the scale learns of a vehicle.
-import ./units { Kilograms, Kmh }
+import ./units { divide_to_nearest, Kilograms, Kmh }
 
 // From the first weighing strip to the second, in millimeters. It's less than any Spacing, so an
 // axle has crossed both before the next one arrives.
@@ -27,4 +27,11 @@ pub fn travel_time(millimeters: Int, speed: Kmh) -> Duration {
   require speed > 0
 
   time_per_mm_at_a_crawl * millimeters / speed.units
+}
+
+// Rounds to the nearest 0.1 km/h.
+pub fn speed_over(millimeters: Int, time: Duration) -> Kmh {
+  require time > 0s
+
+  Kmh.units(divide_to_nearest((time_per_mm_at_a_crawl * millimeters).micros(), time.micros()))
 }

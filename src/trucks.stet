@@ -19,6 +19,8 @@ pub type Step =
 // What the driver's papers say that the truck weighs.
 pub data Declaration { tare: Kilograms, cargo: Kilograms }
 
+pub fn Declaration.gross(self) -> Int { @tare + @cargo }
+
 // The script begins as the front axle reaches the first strip. When it ends, the truck drives on.
 pub data Truck {
   plate: Name,

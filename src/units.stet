@@ -17,3 +17,10 @@ pub type Name = Text where is_name(it)
 fn is_name(text: Str) -> Bool {
   1 <= text.size <= 32 and text.bytes.all(c => c is 'a'..='z' | 'A'..='Z' | '0'..='9' | '-')
 }
+
+// A half is rounded up.
+pub fn divide_to_nearest(dividend: Int, divisor: Int) -> Int {
+  require divisor > 0
+
+  (2 * dividend + divisor).floor_div(2 * divisor)
+}

@@ -1,0 +1,95 @@
+// Compares a vehicle's reading with its class's limits, and with its declaration.
+import ./classes { Class, Limits }
+import ./groups { Group, group_axles }
+import ./scale { Fault, Measurement, Reading }
+import ./trucks { Declaration }
+import ./units { Kilograms, Name }
+
+// What the user has set. A vehicle may weigh `tolerance` more or less than it declares.
+pub data Policy { classes: List<Class>, tolerance: Kilograms }
+
+// Axles and groups are numbered from 1, at the front.
+pub type Finding =
+  | unclassified
+  | over_gross
+  | over_axle(number: Int)
+  | over_group(number: Int)
+  | misdeclared
+
+pub data Report {
+  measured: Measurement,
+  groups: List<Group>,
+  class: Name?,
+  findings: List<Finding>,
+}
+
+pub type Verdict = weighed(Report) | invalid(fault: Fault, axle_count: Int)
+
+pub fn Verdict.is_pass(self) -> Bool { self is :weighed(report) and report.findings.is_empty() }
+
+pub fn judge(reading: Reading, declaration: Declaration, policy: Policy) -> Verdict {
+  // A reading's weights are reported as they are, and an invalid one is never given any.
+  claim match reading {
+    :valid(measured) => result is :weighed(report) and report.measured == measured
+    :invalid(_, _) => result is :invalid(_, _)
+  }
+
+  // A vehicle passes exactly when it weighs what it declared, and is within its class's limits.
+  claim result.is_pass()
+    == (reading is :valid(measured)
+      and (measured.gross - declaration.tare - declaration.cargo).abs() <= policy.tolerance
+      and policy.classes.first_where(class => class.fits(measured.spacings)) is some(class)
+      and is_within(measured, group_axles(measured.axles, measured.spacings), class.limits))
+
+  match reading {
+    :valid(measured) => :weighed(inspect(measured, declaration, policy))
+    :invalid(fault, axle_count) => :invalid(fault, axle_count)
+  }
+}
+
+spec fn is_within(measured: Measurement, groups: [Group], limits: Limits) -> Bool {
+  measured.axles.sum() <= limits.gross
+    and (every load in measured.axles { load <= limits.axle })
+    and every group in groups { is_group_within(group, limits) }
+}
+
+spec fn is_group_within(group: Group, limits: Limits) -> Bool {
+  (if group.axle_count == 2 and limits.tandem is some(limit) { group.load <= limit })
+    and (if group.axle_count >= 3 and limits.tridem is some(limit) { group.load <= limit })
+}
+
+fn inspect(measured: Measurement, declaration: Declaration, policy: Policy) -> Report {
+  groups = group_axles(measured.axles, measured.spacings)
+  class = policy.classes.first_where(class => class.fits(measured.spacings))
+  var findings: List<Finding> = if class is some(found) {
+    overloads(measured, groups, found.limits)
+  } else {
+    [:unclassified]
+  }
+
+  difference = measured.gross - declaration.gross()
+  if difference.abs() > policy.tolerance { findings.push(:misdeclared) }
+  Report { measured, groups, class: class?.name, findings }
+}
+
+fn overloads(measured: Measurement, groups: [Group], limits: Limits) -> List<Finding> {
+  claim result.is_empty() == is_within(measured, groups, limits)
+
+  var findings = List<Finding>()
+  if measured.gross > limits.gross { findings.push(:over_gross) }
+  for index, load in measured.axles {
+    if load > limits.axle { findings.push(:over_axle(index + 1)) }
+  }
+
+  for index, group in groups {
+    if is_overloaded(group, limits) { findings.push(:over_group(index + 1)) }
+  }
+
+  findings
+}
+
+fn is_overloaded(group: Group, limits: Limits) -> Bool {
+  if group.axle_count < 2 { return false }
+  limit = if group.axle_count == 2 { limits.tandem } else { limits.tridem }
+  limit is some(most) and group.load > most
+}
