@@ -4,8 +4,10 @@ import ./units { Kilograms, max_axles, Name, Spacing, Speed }
 
 pub const max_steps = 32
 
-// A truck is on the loop while any axle is within this many millimeters of the strips.
+// A truck is on the loop while any axle is within this many millimeters of the strips, or of the
+// barrier.
 const loop_reach = 2_000
+const leaving_speed: Speed = 10
 
 // How far the front axle is past the first strip, in millimeters.
 pub type Position = Int where 0 <= it <= max_axles * 20_000
@@ -36,6 +38,11 @@ pub data Truck {
 
 // The position at which the last axle is on the second strip.
 pub fn Truck.last_position(self) -> Int { @spacings.sum() + strip_gap }
+
+// How long the truck occupies the loop's other coil, as it drives out under the barrier.
+pub fn Truck.time_to_leave(self) -> Duration {
+  travel_time(@spacings.sum() + 2 * loop_reach, leaving_speed)
+}
 
 // Whether the script is all played on the strips.
 pub fn Truck.stays_on_strips(self) -> Bool {

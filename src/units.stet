@@ -11,6 +11,10 @@ pub type Spacing = Int where 600 <= it <= 20_000
 pub type Kmh = Decimal(1)
 pub type Speed = Kmh where 0.1 <= it <= 200
 
+// Both count from 1.
+pub type TruckId = distinct Int
+pub type WeighingNumber = distinct Int
+
 // A class's name or a truck's plate.
 pub type Name = Text where is_name(it)
 
