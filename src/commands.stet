@@ -3,11 +3,15 @@ import ./protocol { Command }
 import ./state { State }
 
 // Returns the reply.
-pub fn run(edit state: State, command: Command) -> Text {
+pub fn run(edit state: State, command: Command, now: Moment) -> Text {
+  var reply = "OK"
   match command {
     :put_class(class) => state.put_class(class)
     :remove_class(name) => state.remove_class(name)
+    :enqueue(truck) => reply.add(" {state.enqueue(truck)}")
+    :advance(time) => state.advance(time, now)
   }
 
-  "OK"
+  state.advance(0s, now)  // A truck that's now free to move sets off at once.
+  reply
 }

@@ -2,13 +2,17 @@
 import ./classes { Class, Limits, SpacingRange }
 import ./fields { Fields, parse_list }
 import ./rejection { Rejection }
-import ./units { Kilograms, max_axles, Name, Spacing }
+import ./trucks { Declaration, max_steps, Pause, Position, Step, Truck }
+import ./units { Kilograms, Kmh, max_axles, Name, Spacing, Speed, WeighingNumber }
+
+// How far one command may move the lane's clock.
+pub type Advance = Duration where 0s <= it <= 24h
 
 pub type Request = query(Query) | command(Command)
 
-pub type Query = | classes
+pub type Query = classes | status | weighing(WeighingNumber) | poll(after: WeighingNumber)
 
-pub type Command = put_class(Class) | remove_class(Name)
+pub type Command = put_class(Class) | remove_class(Name) | enqueue(Truck) | advance(Advance)
 
 pub fn parse(line: [u8]) -> Request {
   text = line.utf8() else fail Rejection.unknown
@@ -17,14 +21,27 @@ pub fn parse(line: [u8]) -> Request {
     ["CLASS", name, ..] => :command(:put_class(parse_class(name, words[2..])))
     ["UNCLASS", name] => :command(:remove_class(parse_name(name)))
     ["CLASSES"] => :query(:classes)
+    ["TRUCK", plate, ..] => :command(:enqueue(parse_truck(plate, words[2..])))
+    ["ADVANCE", ms] => :command(:advance(parse_advance(ms) else fail Rejection.bad("time")))
+    ["STATUS"] => :query(:status)
+    ["WEIGHING", number] => :query(:weighing(parse_number(number)))
+    ["POLL", after] => :query(:poll(parse_number(after)))
     [word, ..] if is_command(word) => fail Rejection.args
     else => fail Rejection.unknown
   }
 }
 
-fn is_command(word: Str) -> Bool { word is "CLASS" | "UNCLASS" | "CLASSES" }
+fn is_command(word: Str) -> Bool {
+  word is "CLASS" | "UNCLASS" | "CLASSES" | "TRUCK" | "ADVANCE" | "STATUS" | "WEIGHING" | "POLL"
+}
 
 fn parse_name(word: Str) -> Name { Name.of(word) else fail Rejection.bad("name") }
+
+fn parse_number(word: Str) -> WeighingNumber {
+  WeighingNumber(word.parse_digits(10) else fail Rejection.bad("number"))
+}
+
+fn parse_advance(text: Str) -> Advance? { Advance.of(Duration.from_ms(try text.parse_digits(10))) }
 
 fn parse_kilograms(text: Str) -> Kilograms? { Kilograms.of(try text.parse_digits(10)) }
 
@@ -51,4 +68,44 @@ fn parse_spacing_range(text: Str) -> SpacingRange? {
   (first, second) = text.cut('-')
   (low, high) = (try parse_spacing(first), try parse_spacing(try second))
   if low <= high { SpacingRange { low, high } } else { none }
+}
+
+// ## Trucks
+
+fn parse_truck(plate: Str, words: [Str]) -> Truck {
+  given = Fields(words, ["tare", "cargo", "axles", "spacings", "speed", "script"])
+  axles = given.required("axles", text => parse_list(text, parse_kilograms))
+  if not (2 <= axles.size <= max_axles) { fail Rejection.bad("axles") }
+
+  spacings = given.required("spacings", text => parse_list(text, parse_spacing))
+  if spacings.size != axles.size - 1 { fail Rejection.bad("spacings") }
+
+  script = given.optional("script", text => parse_list(text, parse_step)) else []
+  if script.size > max_steps { fail Rejection.bad("script") }
+
+  truck = Truck {
+    plate: Name.of(plate) else fail Rejection.bad("plate"),
+    declaration: Declaration {
+      tare: given.required("tare", parse_kilograms),
+      cargo: given.required("cargo", parse_kilograms),
+    },
+    axles,
+    spacings,
+    speed: given.required("speed", parse_speed),
+    script,
+  }
+
+  if not truck.stays_on_strips() { fail Rejection.bad("script") }
+  truck
+}
+
+fn parse_speed(text: Str) -> Speed? { Speed.of(try Kmh.read(text)) }
+
+fn parse_step(text: Str) -> Step? {
+  match text.cut(':') {
+    ("to", some(position)) => :move_to(try Position.of(try position.parse_digits(10)))
+    ("stop", some(ms)) => :stop(try Pause.of(Duration.from_ms(try ms.parse_digits(10))))
+    ("speed", some(speed)) => :set_speed(try parse_speed(speed))
+    else => none
+  }
 }

@@ -1,12 +1,26 @@
 // The requests that only read, and how their answers are written.
 import ./classes { Class }
+import ./lane { Outcome }
 import ./protocol { Query }
-import ./state { State }
+import ./rejection { Rejection }
+import ./state { Entry, State }
+import ./verdicts { Finding, Report }
+
+const weighings_per_poll = 100
 
 // Returns the reply.
 pub fn run(state: State, query: Query) -> Text {
   match query {
     :classes => listing(state.all_classes().map(class_line))
+    :status => "OK {status_line(state)}"
+    :weighing(number) => {
+      entry = state.weighings.get(number) else fail Rejection.missing
+      "OK {weighing_line(entry, state.outcomes.get(number))}"
+    }
+    :poll(after) => {
+      entries = state.weighings.all().after(after).limit(weighings_per_poll).values()
+      listing(entries.map(entry => weighing_line(entry, state.outcomes.get(entry.weighing.number))))
+    }
   }
 }
 
@@ -23,4 +37,59 @@ fn class_line(class: Class) -> Text {
   if class.limits.tandem is some(limit) { line.add(" tandem={limit}") }
   if class.limits.tridem is some(limit) { line.add(" tridem={limit}") }
   line
+}
+
+fn status_line(state: State) -> Text {
+  stage: Text = match state.lane.stage {
+    :empty => "empty"
+    :approaching(visit) => "approaching truck={visit.id}"
+    :crossing(visit) => "crossing truck={visit.id}"
+    :waiting(waiting) => "waiting truck={waiting.visit.id}"
+    :leaving(visit) => "leaving truck={visit.id}"
+  }
+
+  presence = if state.lane.is_loop_occupied() { "occupied" } else { "clear" }
+  "lane={stage} loop={presence} barrier={state.lane.barrier_motion().name} "
+    + "queued={state.queue.size()} weighings={state.lane.weighing_count}"
+}
+
+// ## Weighings
+
+fn weighing_line(entry: Entry, outcome: Outcome?) -> Text {
+  weighing = entry.weighing
+  verdict: Text = match weighing.verdict {
+    :weighed(report) =>
+      "{if weighing.verdict.is_pass() { "pass" } else { "hold" }} {report_fields(report)}"
+    :invalid(fault, axle_count) => "invalid fault={fault.name} axle_count={axle_count}"
+  }
+
+  "{weighing.number} truck={weighing.truck} plate={weighing.plate} "
+    + "declared={weighing.declaration.gross()} verdict={verdict} "
+    + "outcome={outcome?.name else "waiting"} time={entry.taken}"
+}
+
+fn report_fields(report: Report) -> Text {
+  measured = report.measured
+  var fields = List<Text>()
+  if not report.findings.is_empty() {
+    fields.push("findings={report.findings.map(finding_word).join(",")}")
+  }
+
+  if report.class is some(name) { fields.push("class={name}") }
+  fields.push("gross={measured.gross}")
+  fields.push("axles={measured.axles.map(load => "{load}").join(",")}")
+  fields.push("spacings={measured.spacings.map(spacing => "{spacing}").join(",")}")
+  fields.push("groups={report.groups.map(group => "{group.axle_count}:{group.load}").join(",")}")
+  fields.push("speed={measured.speed}")
+  fields.join(" ")
+}
+
+fn finding_word(finding: Finding) -> Text {
+  match finding {
+    :unclassified => "unclassified"
+    :over_gross => "gross"
+    :over_axle(number) => "axle:{number}"
+    :over_group(number) => "group:{number}"
+    :misdeclared => "misdeclared"
+  }
 }

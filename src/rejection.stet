@@ -5,9 +5,9 @@ pub type Rejection =
   | unknown               // There's no such command.
   | args                  // It has too many or too few words, or a field that it doesn't take.
   | bad(field: Text)      // This argument is left out, repeated, malformed or out of range.
-  | missing               // There's no such class.
+  | missing               // There's no such class or weighing.
   | overlap(class: Name)  // A vehicle could fit both the new class and this one.
-  | full                  // There's no room for another class.
+  | full                  // There's no room for another class, or another truck in the queue.
 
 pub fn Rejection.reply(self) -> Text {
   match self {

@@ -2,19 +2,43 @@
 import server/saved_state
 import server/store
 import ./classes { Class }
+import ./lane { Lane, Outcome, Visit, Weighing }
 import ./rejection { Rejection }
-import ./units { Name }
+import ./trucks { Truck }
+import ./units { Kilograms, Name, TruckId, WeighingNumber }
+import ./verdicts { Policy }
 
 const max_classes = 200
+const max_queued = 1_000
 
-pub type State { classes: store.Table<Name, Class> = store.Table(max_rows: max_classes) }
+pub data Entry { taken: Moment, weighing: Weighing }
+
+// The lane is saved along with its records, so a restart finds each truck where it was.
+pub type State {
+  classes: store.Table<Name, Class> = store.Table(max_rows: max_classes),
+  tolerance: Kilograms = 200,
+  truck_count: Int = 0,
+  pub readonly queue: store.Table<TruckId, Truck> = store.Table(max_rows: max_queued),
+  pub readonly lane: Lane = Lane(),
+  pub readonly weighings: store.Table<WeighingNumber, Entry, store.OnDisk> = store.Table(),
+  pub readonly outcomes: store.Table<WeighingNumber, Outcome, store.OnDisk> = store.Table(),
+}
 
 pub State is store.Tables
 
 pub const database = saved_state.Database<State>.new()
 
 pub State is saved_state.Stored {
-  fn rules(_before: State, _after: State, edit _tx: saved_state.Tx) {}
+  // This runs after every change, and nothing is saved if a rule is broken.
+  fn rules(before: State, after: State, edit tx: saved_state.Tx) {
+    records_are_fixed = after.weighings.all_old_rows(before.weighings, _ => false)
+      and after.outcomes.all_old_rows(before.outcomes, _ => false)
+    tx.guard_rule("a weighing's records are never changed or removed", records_are_fixed)
+
+    added = after.weighings.total_change(before.weighings, _ => 1)
+    taken = after.lane.weighing_count - before.lane.weighing_count
+    tx.guard_rule("every weighing is recorded", added == taken)
+  }
 }
 
 // ## Classes
@@ -35,4 +59,35 @@ pub fn State.put_class(edit self, class: Class) {
 pub fn State.remove_class(edit self, name: Name) {
   if not @classes.has(name) { fail Rejection.missing }
   @classes.remove(name)
+}
+
+// ## The lane
+
+pub fn State.enqueue(edit self, truck: Truck) -> TruckId {
+  if @queue.size() >= max_queued { fail Rejection.full }
+  @truck_count += 1
+  id = TruckId(@truck_count)
+  @queue.insert(id, truck)
+  id
+}
+
+// Plays the lane for that long, and records what happens. `now` is the date for the records.
+pub fn State.advance(edit self, time: Duration, now: Moment) {
+  policy = Policy { classes: @all_classes(), tolerance: @tolerance }
+  var time_left = time
+  loop {
+    if @lane.stage is :empty { @admit_next() }
+    match @lane.step(edit time_left, policy) {
+      :out_of_time => return
+      :moved_on => {}
+      :weighed(weighing, _) => @weighings.insert(weighing.number, Entry { taken: now, weighing })
+      :let_out(number, outcome) => @outcomes.insert(number, outcome)
+    }
+  }
+}
+
+fn State.admit_next(edit self) {
+  [(id, truck)] = @queue.all().limit(1).to_list() else return
+  @queue.remove(id)
+  @lane.admit(Visit { id, truck })
 }

@@ -4,6 +4,7 @@ import error
 import net
 import server/listener
 import server/rules
+import server/store
 import ./commands
 import ./protocol
 import ./queries
@@ -40,9 +41,9 @@ pub fn handle_connection(edit connection: listener.Connection) {
 
 fn respond(line: [u8]) -> Text {
   match protocol.parse(line) {
-    :query(query) => queries.run(database.state(), query)
+    :query(query) => store.read_state(database.state(), state => queries.run(state, query))
     :command(command) =>
-      database.change(rules.no_caller(), (state, _) => commands.run(edit state, command))
+      database.change(rules.no_caller(), (state, tx) => commands.run(edit state, command, tx.now))
   }
 }
 
