@@ -8,6 +8,7 @@ pub fn run(edit state: State, command: Command, now: Moment) -> Text {
   match command {
     :put_class(class) => state.put_class(class)
     :remove_class(name) => state.remove_class(name)
+    :set_tolerance(weight) => state.tolerance = weight
     :enqueue(truck) => reply.add(" {state.enqueue(truck)}")
     :advance(time) => state.advance(time, now)
   }

@@ -170,6 +170,37 @@ test "weighings are polled in order, 100 at a time" {
   })
 }
 
+test "the signals behind a weighing can be read" {
+  with_server(() => {
+    send_all(["{good_truck} script=to:1000,stop:2000", "ADVANCE 60000"])
+    expect send("SIGNALS 2") == "ERR missing"
+    expect send("SIGNALS 1") == """
+      OK 7
+      0 loop occupied
+      2000000 hit first 6000
+      2500000 hit second 6000
+      3000000 loop standstill
+      8000000 hit first 10000
+      8500000 hit second 10000
+      10500000 loop clear
+      """
+  })
+}
+
+test "a new tolerance or class applies to later weighings, and not to earlier ones" {
+  with_server(() => {
+    truck = good_truck.replace("cargo=9000", "cargo=8900")
+    expect send("TOLERANCE") == "OK 200"
+    send_all(["CLASS {rigid}", truck, "ADVANCE 60000"])
+    first = send("WEIGHING 1")
+
+    send_all(["TOLERANCE 99", "UNCLASS rigid", truck, "ADVANCE 60000"])
+    expect send("TOLERANCE") == "OK 99"
+    expect send("WEIGHING 1") == first and values_of("verdict", first) == ["pass"]
+    expect values_of("findings", send("WEIGHING 2")) == ["unclassified,misdeclared"]
+  })
+}
+
 test "a bad truck or number is told what's wrong with it" {
   with_server(() => {
     for (request, reply) in [
@@ -191,6 +222,7 @@ test "a bad truck or number is told what's wrong with it" {
       ("WEIGHING x", "ERR bad number"),
       ("WEIGHING 0", "ERR missing"),
       ("POLL", "ERR args"),
+      ("TOLERANCE 1.5", "ERR bad weight"),
     ] {
       expect send(request) == reply
     }

@@ -10,9 +10,20 @@ pub type Advance = Duration where 0s <= it <= 24h
 
 pub type Request = query(Query) | command(Command)
 
-pub type Query = classes | status | weighing(WeighingNumber) | poll(after: WeighingNumber)
+pub type Query =
+  | classes
+  | status
+  | weighing(WeighingNumber)
+  | poll(after: WeighingNumber)
+  | signals(WeighingNumber)
+  | tolerance
 
-pub type Command = put_class(Class) | remove_class(Name) | enqueue(Truck) | advance(Advance)
+pub type Command =
+  | put_class(Class)
+  | remove_class(Name)
+  | set_tolerance(Kilograms)
+  | enqueue(Truck)
+  | advance(Advance)
 
 pub fn parse(line: [u8]) -> Request {
   text = line.utf8() else fail Rejection.unknown
@@ -21,11 +32,15 @@ pub fn parse(line: [u8]) -> Request {
     ["CLASS", name, ..] => :command(:put_class(parse_class(name, words[2..])))
     ["UNCLASS", name] => :command(:remove_class(parse_name(name)))
     ["CLASSES"] => :query(:classes)
+    ["TOLERANCE"] => :query(:tolerance)
+    ["TOLERANCE", weight] =>
+      :command(:set_tolerance(parse_kilograms(weight) else fail Rejection.bad("weight")))
     ["TRUCK", plate, ..] => :command(:enqueue(parse_truck(plate, words[2..])))
     ["ADVANCE", ms] => :command(:advance(parse_advance(ms) else fail Rejection.bad("time")))
     ["STATUS"] => :query(:status)
     ["WEIGHING", number] => :query(:weighing(parse_number(number)))
     ["POLL", after] => :query(:poll(parse_number(after)))
+    ["SIGNALS", number] => :query(:signals(parse_number(number)))
     [word, ..] if is_command(word) => fail Rejection.args
     else => fail Rejection.unknown
   }
@@ -33,6 +48,7 @@ pub fn parse(line: [u8]) -> Request {
 
 fn is_command(word: Str) -> Bool {
   word is "CLASS" | "UNCLASS" | "CLASSES" | "TRUCK" | "ADVANCE" | "STATUS" | "WEIGHING" | "POLL"
+    | "SIGNALS" | "TOLERANCE"
 }
 
 fn parse_name(word: Str) -> Name { Name.of(word) else fail Rejection.bad("name") }

@@ -3,6 +3,7 @@ import ./classes { Class }
 import ./lane { Outcome }
 import ./protocol { Query }
 import ./rejection { Rejection }
+import ./sensors { Signal }
 import ./state { Entry, State }
 import ./verdicts { Finding, Report }
 
@@ -12,6 +13,7 @@ const weighings_per_poll = 100
 pub fn run(state: State, query: Query) -> Text {
   match query {
     :classes => listing(state.all_classes().map(class_line))
+    :tolerance => "OK {state.tolerance}"
     :status => "OK {status_line(state)}"
     :weighing(number) => {
       entry = state.weighings.get(number) else fail Rejection.missing
@@ -20,6 +22,10 @@ pub fn run(state: State, query: Query) -> Text {
     :poll(after) => {
       entries = state.weighings.all().after(after).limit(weighings_per_poll).values()
       listing(entries.map(entry => weighing_line(entry, state.outcomes.get(entry.weighing.number))))
+    }
+    :signals(number) => {
+      recording = state.recordings.get(number) else fail Rejection.missing
+      listing(recording.signals.map(signal_line))
     }
   }
 }
@@ -92,4 +98,15 @@ fn finding_word(finding: Finding) -> Text {
     :over_group(number) => "group:{number}"
     :misdeclared => "misdeclared"
   }
+}
+
+fn signal_line(signal: Signal) -> Text {
+  event: Text = match signal.event {
+    :loop_occupied => "loop occupied"
+    :hit(strip, load) => "hit {strip.name} {load}"
+    :standstill => "loop standstill"
+    :loop_cleared => "loop clear"
+  }
+
+  "{signal.at.micros()} {event}"
 }

@@ -4,6 +4,7 @@ import server/store
 import ./classes { Class }
 import ./lane { Lane, Outcome, Visit, Weighing }
 import ./rejection { Rejection }
+import ./sensors { Signal }
 import ./trucks { Truck }
 import ./units { Kilograms, Name, TruckId, WeighingNumber }
 import ./verdicts { Policy }
@@ -13,14 +14,18 @@ const max_queued = 1_000
 
 pub data Entry { taken: Moment, weighing: Weighing }
 
+// What a weighing was worked out from. It can be long, so a poll doesn't read it.
+pub data Recording { signals: List<Signal> }
+
 // The lane is saved along with its records, so a restart finds each truck where it was.
 pub type State {
   classes: store.Table<Name, Class> = store.Table(max_rows: max_classes),
-  tolerance: Kilograms = 200,
+  pub tolerance: Kilograms = 200,
   truck_count: Int = 0,
   pub readonly queue: store.Table<TruckId, Truck> = store.Table(max_rows: max_queued),
   pub readonly lane: Lane = Lane(),
   pub readonly weighings: store.Table<WeighingNumber, Entry, store.OnDisk> = store.Table(),
+  pub readonly recordings: store.Table<WeighingNumber, Recording, store.OnDisk> = store.Table(),
   pub readonly outcomes: store.Table<WeighingNumber, Outcome, store.OnDisk> = store.Table(),
 }
 
@@ -32,6 +37,7 @@ pub State is saved_state.Stored {
   // This runs after every change, and nothing is saved if a rule is broken.
   fn rules(before: State, after: State, edit tx: saved_state.Tx) {
     records_are_fixed = after.weighings.all_old_rows(before.weighings, _ => false)
+      and after.recordings.all_old_rows(before.recordings, _ => false)
       and after.outcomes.all_old_rows(before.outcomes, _ => false)
     tx.guard_rule("a weighing's records are never changed or removed", records_are_fixed)
 
@@ -80,7 +86,10 @@ pub fn State.advance(edit self, time: Duration, now: Moment) {
     match @lane.step(edit time_left, policy) {
       :out_of_time => return
       :moved_on => {}
-      :weighed(weighing, _) => @weighings.insert(weighing.number, Entry { taken: now, weighing })
+      :weighed(weighing, signals) => {
+        @weighings.insert(weighing.number, Entry { taken: now, weighing })
+        @recordings.insert(weighing.number, Recording { signals })
+      }
       :let_out(number, outcome) => @outcomes.insert(number, outcome)
     }
   }
