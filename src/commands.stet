@@ -11,6 +11,10 @@ pub fn run(edit state: State, command: Command, now: Moment) -> Text {
     :set_tolerance(weight) => state.tolerance = weight
     :enqueue(truck) => reply.add(" {state.enqueue(truck)}")
     :advance(time) => state.advance(time, now)
+    :reweigh(number) => state.reweigh(number)
+    :release(number) => state.release(number)
+    :divert(number) => state.divert(number)
+    :set_mode(mode) => state.set_mode(mode)
   }
 
   state.advance(0s, now)  // A truck that's now free to move sets off at once.

@@ -2,32 +2,43 @@
 // and leaves. Nothing here reads a clock, and time passes only in `Lane.step`.
 import server/store
 import ./barrier { Barrier, Motion }
+import ./rejection { Rejection }
 import ./scale { measure, Scale }
 import ./sensors { Signal }
 import ./trucks { Declaration, Truck }
-import ./units { Name, TruckId, WeighingNumber }
+import ./units { Name, Speed, TruckId, WeighingNumber }
 import ./verdicts { judge, Policy, Verdict }
 
 // From the head of the queue to the loop.
 const approach_time = 5s
+const reweigh_speed: Speed = 5
 
-pub data Visit { id: TruckId, truck: Truck }
+pub data Visit { id: TruckId, truck: Truck, reweigh_of: WeighingNumber? = none }
 
 pub data Weighing {
   number: WeighingNumber,
   truck: TruckId,
   plate: Name,
+  reweigh_of: WeighingNumber?,
   declaration: Declaration,
   verdict: Verdict,
 }
 
 // A truck that's between the loop's two coils.
-pub data Waiting { visit: Visit, weighing: Weighing }
+pub data Waiting { visit: Visit, weighing: Weighing, is_released: Bool = false }
 
 pub type Stage = empty | approaching(Visit) | crossing(Visit) | waiting(Waiting) | leaving(Visit)
 
 // What became of a truck after a weighing.
-pub type Outcome = | passed
+pub type Outcome =
+  | passed     // It drove out, since it passed.
+  | released   // It didn't pass, but an operator let it out.
+  | waved      // It didn't pass, but the barrier was ordered open.
+  | reweighed  // It was sent round to cross again.
+  | diverted   // It was sent to inspection, by a side road.
+
+// The operator's standing order for the barrier. In `auto`, it opens for one truck at a time.
+pub type Mode = auto | open | closed
 
 pub type Progress =
   | out_of_time
@@ -37,6 +48,7 @@ pub type Progress =
 
 pub type Lane {
   pub readonly stage: Stage = :empty,
+  pub readonly mode: Mode = :auto,
   pub readonly weighing_count: Int = 0,
   countdown: Duration? = none,  // Until a moving truck's next signal or stage.
   upcoming: List<Signal> = [],  // What a crossing truck has yet to signal, with the soonest last.
@@ -51,13 +63,20 @@ pub type Lane {
     if old @is_loop_occupied() { @barrier.lift >= old @barrier.lift }
   }
 
-  // A truck drives out only from the barrier, and only if its weighing passed.
+  // A truck drives out only from the barrier, and only if it passed or an operator let it.
   claim every method {
     if @stage is :leaving(visit) and old @stage != @stage {
       old @stage is :waiting(waiting)
         and waiting.visit == visit
-        and waiting.weighing.verdict.is_pass()
+        and old @mode is not :closed
+        and (waiting.weighing.verdict.is_pass() or waiting.is_released or old @mode is :open)
     }
+  }
+
+  // Those orders come only from an operator, and a release doesn't outlast its weighing.
+  claim every method except [set_mode] { @mode == old @mode }
+  claim every method except [release] {
+    if @stage is :waiting(waiting) and waiting.is_released { old @stage == @stage }
   }
 
 pub Lane is store.Row
@@ -68,11 +87,16 @@ pub fn Lane.is_loop_occupied(self) -> Bool { @scale.is_loop_occupied() }
 
 pub fn Lane.barrier_motion(self) -> Motion { @barrier.motion(@should_open(), @is_loop_occupied()) }
 
-fn Lane.should_open(self) -> Bool { @stage is :waiting(waiting) and @permit(waiting) is not none }
+fn Lane.should_open(self) -> Bool {
+  @mode is :open or (@stage is :waiting(waiting) and @permit(waiting) is not none)
+}
 
 // Why the waiting truck may leave, or none if it may not.
 fn Lane.permit(self, waiting: Waiting) -> Outcome? {
-  if waiting.weighing.verdict.is_pass() { :passed } else { none }
+  if @mode is :closed { return none }
+  if waiting.weighing.verdict.is_pass() { return :passed }
+  if waiting.is_released { return :released }
+  if @mode is :open { :waved } else { none }
 }
 
 pub fn Lane.admit(edit self, visit: Visit) {
@@ -80,6 +104,43 @@ pub fn Lane.admit(edit self, visit: Visit) {
 
   @stage = :approaching(visit)
   @countdown = approach_time
+}
+
+// ## An operator's orders
+
+// Closing takes effect once the loop is clear.
+pub fn Lane.set_mode(edit self, mode: Mode) { @mode = mode }
+
+pub fn Lane.release(edit self, number: WeighingNumber) {
+  claim if @stage != old @stage {
+    old @stage is :waiting(waiting)
+      and waiting.weighing.number == number
+      and @stage == :waiting(Waiting { ..waiting, is_released: true })
+  }
+
+  waiting = @waiting_after(number)
+  if @mode is :closed { fail Rejection.closed }
+  @stage = :waiting(Waiting { ..waiting, is_released: true })
+}
+
+// The truck goes round ahead of the queue, and this time its driver crosses properly.
+pub fn Lane.reweigh(edit self, number: WeighingNumber) {
+  visit = @waiting_after(number).visit
+  truck = Truck { ..visit.truck, speed: reweigh_speed, script: [] }
+  @stage = :empty
+  @admit(Visit { id: visit.id, truck, reweigh_of: number })
+}
+
+pub fn Lane.divert(edit self, number: WeighingNumber) {
+  _ = @waiting_after(number)
+  @stage = :empty
+}
+
+// An order names a weighing, so that one that comes late can't be applied to the next truck.
+fn Lane.waiting_after(self, number: WeighingNumber) -> Waiting {
+  if not (1 <= Int(number) <= @weighing_count) { fail Rejection.missing }
+  if @stage is :waiting(waiting) and waiting.weighing.number == number { return waiting }
+  fail Rejection.gone
 }
 
 // ## Time
@@ -151,6 +212,7 @@ fn weigh(number: WeighingNumber, visit: Visit, signals: [Signal], policy: Policy
     number,
     truck: visit.id,
     plate: visit.truck.plate,
+    reweigh_of: visit.reweigh_of,
     declaration: visit.truck.declaration,
     verdict: judge(measure(signals), visit.truck.declaration, policy),
   }

@@ -114,27 +114,28 @@ test "a truck is weighed, classified and let out" {
         + "spacings=3600,5700,1310,1310 speed=5"
     ) == "OK 1"
     expect send("STATUS")
-      == "OK lane=approaching truck=1 loop=clear barrier=down queued=0 weighings=0"
+      == "OK lane=approaching truck=1 loop=clear barrier=down mode=auto queued=0 weighings=0"
 
     send_all(["ADVANCE 10000"])
     expect send("STATUS")
-      == "OK lane=crossing truck=1 loop=occupied barrier=down queued=0 weighings=0"
+      == "OK lane=crossing truck=1 loop=occupied barrier=down mode=auto queued=0 weighings=0"
     expect send("WEIGHING 1") == "ERR missing"
 
     send_all(["ADVANCE 8000"])
     expect send("STATUS")
-      == "OK lane=waiting truck=1 loop=clear barrier=rising queued=0 weighings=1"
+      == "OK lane=waiting truck=1 loop=clear barrier=rising mode=auto queued=0 weighings=1"
     expect without_time(send("WEIGHING 1"))
       == "OK 1 truck=1 plate=AB-123 declared=38900 verdict=pass "
         + "class=semi gross=39000 axles=7000,11000,7000,7000,7000 spacings=3600,5700,1310,1310 "
         + "groups=1:7000,1:11000,3:21000 speed=5.0 outcome=waiting"
 
     send_all(["ADVANCE 3000"])
-    expect send("STATUS") == "OK lane=leaving truck=1 loop=occupied barrier=up queued=0 weighings=1"
+    expect send("STATUS")
+      == "OK lane=leaving truck=1 loop=occupied barrier=up mode=auto queued=0 weighings=1"
     expect values_of("outcome", send("WEIGHING 1")) == ["passed"]
 
     send_all(["ADVANCE 60000"])
-    expect send("STATUS") == "OK lane=empty loop=clear barrier=down queued=0 weighings=1"
+    expect send("STATUS") == "OK lane=empty loop=clear barrier=down mode=auto queued=0 weighings=1"
   })
 }
 
@@ -148,7 +149,8 @@ test "an overloaded truck is told each reason, and holds up the queue" {
     ])
     expect values_of("verdict", send("POLL 0")) == ["hold"]
     expect values_of("findings", send("POLL 0")) == ["gross,axle:2,group:3,misdeclared"]
-    expect send("STATUS") == "OK lane=waiting truck=1 loop=clear barrier=down queued=1 weighings=1"
+    expect send("STATUS")
+      == "OK lane=waiting truck=1 loop=clear barrier=down mode=auto queued=1 weighings=1"
   })
 }
 
@@ -228,5 +230,98 @@ test "a bad truck or number is told what's wrong with it" {
     }
 
     expect send(good_truck) == "OK 1"
+  })
+}
+
+// ## An operator's orders
+
+fn status_of(key: Str) -> Text { values_of(key, send("STATUS")).join(",") }
+
+fn outcomes() -> List<Text> { values_of("outcome", send("POLL 0")) }
+
+test "a reweigh comes before the queue, and is a new weighing of the same truck" {
+  with_server(() => {
+    hasty_truck = "{good_truck.replace("3.6", "40")} script=stop:5"
+    send_all(["CLASS {rigid}", hasty_truck, good_truck, "ADVANCE 60000"])
+    expect send("REWEIGH 2") == "ERR missing"
+    expect send("REWEIGH 1") == "OK"
+    expect send("REWEIGH 1") == "ERR gone"
+
+    send_all(["ADVANCE 60000"])
+    expect send("WEIGHING 2").starts_with("OK 2 truck=1 plate=OK-1 reweigh_of=1 ")
+    expect values_of("truck", send("POLL 0")) == ["1", "1", "2"]
+    expect values_of("verdict", send("POLL 0")) == ["invalid", "pass", "pass"]
+    expect outcomes() == ["reweighed", "passed", "passed"]
+  })
+}
+
+test "a release or a diversion is for one truck, even if it's sent again" {
+  (order, outcome) = each(("RELEASE", "released"), ("DIVERT", "diverted"))
+  with_server(() => {
+    send_all([good_truck, good_truck, "ADVANCE 60000", "{order} 1", "ADVANCE 60000"])
+    expect send("{order} 1") == "ERR gone"
+
+    send_all(["ADVANCE 60000"])
+    expect outcomes() == [outcome, "waiting"] and status_of("barrier") == "down"
+  })
+}
+
+test "a reweigh cancels a release" {
+  with_server(() => {
+    send_all([good_truck, "ADVANCE 60000", "RELEASE 1", "ADVANCE 2999", "REWEIGH 1"])
+    expect status_of("barrier") == "lowering"
+
+    send_all(["ADVANCE 60000"])
+    expect outcomes() == ["reweighed", "waiting"]
+  })
+}
+
+test "a closed barrier holds every truck, and an open one holds none" {
+  with_server(() => {
+    expect send("BARRIER up") == "ERR bad mode"
+    send_all(["CLASS {rigid}", "BARRIER closed", good_truck, "{good_truck} script=stop:1"])
+    send_all(["ADVANCE 60000"])
+    expect send("RELEASE 1") == "ERR closed"
+    expect outcomes() == ["waiting"] and status_of("barrier") == "down"
+
+    send_all(["BARRIER open", "ADVANCE 60000"])
+    expect outcomes() == ["passed", "waved"] and status_of("barrier") == "up"
+  })
+}
+
+test "an order to close waits for the truck that's under the barrier" {
+  with_server(() => {
+    send_all(["CLASS {rigid}", good_truck, "ADVANCE 16500", "BARRIER closed", "ADVANCE 2879"])
+    expect send("STATUS")
+      == "OK lane=leaving truck=1 loop=occupied barrier=up mode=closed queued=0 weighings=1"
+
+    send_all(["ADVANCE 1"])
+    expect status_of("loop") == "clear" and status_of("barrier") == "lowering"
+  })
+}
+
+test "a truck that sends the barrier back up doesn't get through by that" {
+  with_server(() => {
+    send_all(["BARRIER open", good_truck, "ADVANCE 4000", "BARRIER auto", "ADVANCE 999"])
+    expect status_of("barrier") == "lowering"
+    send_all(["ADVANCE 1"])
+    expect status_of("barrier") == "rising"
+
+    send_all(["ADVANCE 60000"])
+    expect outcomes() == ["waiting"] and status_of("barrier") == "down"
+  })
+}
+
+test "when operators give orders at once, a truck is dealt with once" {
+  with_server(() => {
+    send_all([good_truck, good_truck, "ADVANCE 60000"])
+    orders = ["REWEIGH 1", "DIVERT 1"]
+    replies = simulate(only: [], () => tasks.map(orders, order => send_as(order, order)))
+    if replies[0] == "OK" {
+      expect replies[1] == "ERR gone" and outcomes() == ["reweighed"] and status_of("truck") == "1"
+    } else {
+      expect replies == ["ERR gone", "OK"] and outcomes() == ["diverted"]
+      expect status_of("truck") == "2"
+    }
   })
 }

@@ -1,6 +1,7 @@
 // Parses a line into a request. README.md lists the commands.
 import ./classes { Class, Limits, SpacingRange }
 import ./fields { Fields, parse_list }
+import ./lane { Mode }
 import ./rejection { Rejection }
 import ./trucks { Declaration, max_steps, Pause, Position, Step, Truck }
 import ./units { Kilograms, Kmh, max_axles, Name, Spacing, Speed, WeighingNumber }
@@ -24,6 +25,10 @@ pub type Command =
   | set_tolerance(Kilograms)
   | enqueue(Truck)
   | advance(Advance)
+  | reweigh(WeighingNumber)
+  | release(WeighingNumber)
+  | divert(WeighingNumber)
+  | set_mode(Mode)
 
 pub fn parse(line: [u8]) -> Request {
   text = line.utf8() else fail Rejection.unknown
@@ -37,6 +42,10 @@ pub fn parse(line: [u8]) -> Request {
       :command(:set_tolerance(parse_kilograms(weight) else fail Rejection.bad("weight")))
     ["TRUCK", plate, ..] => :command(:enqueue(parse_truck(plate, words[2..])))
     ["ADVANCE", ms] => :command(:advance(parse_advance(ms) else fail Rejection.bad("time")))
+    ["REWEIGH", number] => :command(:reweigh(parse_number(number)))
+    ["RELEASE", number] => :command(:release(parse_number(number)))
+    ["DIVERT", number] => :command(:divert(parse_number(number)))
+    ["BARRIER", mode] => :command(:set_mode(Mode.from_name(mode) else fail Rejection.bad("mode")))
     ["STATUS"] => :query(:status)
     ["WEIGHING", number] => :query(:weighing(parse_number(number)))
     ["POLL", after] => :query(:poll(parse_number(after)))
@@ -48,7 +57,7 @@ pub fn parse(line: [u8]) -> Request {
 
 fn is_command(word: Str) -> Bool {
   word is "CLASS" | "UNCLASS" | "CLASSES" | "TRUCK" | "ADVANCE" | "STATUS" | "WEIGHING" | "POLL"
-    | "SIGNALS" | "TOLERANCE"
+    | "SIGNALS" | "TOLERANCE" | "REWEIGH" | "RELEASE" | "DIVERT" | "BARRIER"
 }
 
 fn parse_name(word: Str) -> Name { Name.of(word) else fail Rejection.bad("name") }

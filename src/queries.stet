@@ -56,7 +56,7 @@ fn status_line(state: State) -> Text {
 
   presence = if state.lane.is_loop_occupied() { "occupied" } else { "clear" }
   "lane={stage} loop={presence} barrier={state.lane.barrier_motion().name} "
-    + "queued={state.queue.size()} weighings={state.lane.weighing_count}"
+    + "mode={state.lane.mode.name} queued={state.queue.size()} weighings={state.lane.weighing_count}"
 }
 
 // ## Weighings
@@ -69,7 +69,8 @@ fn weighing_line(entry: Entry, outcome: Outcome?) -> Text {
     :invalid(fault, axle_count) => "invalid fault={fault.name} axle_count={axle_count}"
   }
 
-  "{weighing.number} truck={weighing.truck} plate={weighing.plate} "
+  earlier = weighing.reweigh_of.map(number => " reweigh_of={number}") else ""
+  "{weighing.number} truck={weighing.truck} plate={weighing.plate}{earlier} "
     + "declared={weighing.declaration.gross()} verdict={verdict} "
     + "outcome={outcome?.name else "waiting"} time={entry.taken}"
 }

@@ -7,6 +7,8 @@ pub type Rejection =
   | bad(field: Text)      // This argument is left out, repeated, malformed or out of range.
   | missing               // There's no such class or weighing.
   | overlap(class: Name)  // A vehicle could fit both the new class and this one.
+  | gone                  // That weighing's truck is no longer waiting at the barrier.
+  | closed                // The barrier has been ordered closed.
   | full                  // There's no room for another class, or another truck in the queue.
 
 pub fn Rejection.reply(self) -> Text {
@@ -16,6 +18,8 @@ pub fn Rejection.reply(self) -> Text {
     :bad(field) => "ERR bad {field}"
     :missing => "ERR missing"
     :overlap(class) => "ERR overlap {class}"
+    :gone => "ERR gone"
+    :closed => "ERR closed"
     :full => "ERR full"
   }
 }

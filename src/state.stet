@@ -2,7 +2,7 @@
 import server/saved_state
 import server/store
 import ./classes { Class }
-import ./lane { Lane, Outcome, Visit, Weighing }
+import ./lane { Lane, Mode, Outcome, Visit, Weighing }
 import ./rejection { Rejection }
 import ./sensors { Signal }
 import ./trucks { Truck }
@@ -100,3 +100,20 @@ fn State.admit_next(edit self) {
   @queue.remove(id)
   @lane.admit(Visit { id, truck })
 }
+
+// ## An operator's orders
+
+pub fn State.reweigh(edit self, number: WeighingNumber) {
+  @lane.reweigh(number)
+  @outcomes.insert(number, :reweighed)
+}
+
+pub fn State.divert(edit self, number: WeighingNumber) {
+  @lane.divert(number)
+  @outcomes.insert(number, :diverted)
+}
+
+// The outcome is recorded when the truck drives out, since until then it can still be held.
+pub fn State.release(edit self, number: WeighingNumber) { @lane.release(number) }
+
+pub fn State.set_mode(edit self, mode: Mode) { @lane.set_mode(mode) }
