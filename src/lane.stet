@@ -201,6 +201,11 @@ pub fn Lane.step(edit self, edit time_left: Duration, policy: Policy) -> Progres
   }
 }
 
+// Whether time can pass without changing anything.
+pub fn Lane.is_at_rest(self) -> Bool {
+  @time_to_next_event() is none and @barrier_motion() is :up | :down
+}
+
 // Returns none if no truck is going to move.
 fn Lane.time_to_next_event(self) -> Duration? {
   if @stage is not :waiting(_) { return @countdown }

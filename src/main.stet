@@ -1,4 +1,4 @@
-// axle-scale --port N [--data DIR]
+// axle-scale --port N [--data DIR] [--manual]
 //
 // Plays a lane with a drive-over truck scale and an exit barrier. README.md has the protocol.
 import cli
@@ -8,12 +8,14 @@ import tasks
 import server/listener
 import server/saved_state
 import server/saved_state_disk
+import ./realtime
 import ./state { database }
 import ./talk
 
 data Options is cli.Cli {
   port: net.Port,   // where to listen, on this machine
   data: cli.File?,  // the folder for the classes and the weighings (data by default)
+  manual: Bool,     // time in the lane passes only by the ADVANCE command
 }
 
 fn serve(options: Options) {
@@ -24,6 +26,7 @@ fn serve(options: Options) {
     port => Console.line("listening on 127.0.0.1:{port}"),
     connection => talk.handle_connection(edit connection),
     talk.send_goodbye,
+    background: () => if not options.manual { realtime.keep_time() },
   )
   if not has_listened { tasks.quit(1) }
 }

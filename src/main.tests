@@ -1,6 +1,8 @@
 // These tests run the real main on a simulated network, disk and clock.
 import tasks
-import server/scenarios { power_loss, start, write_bytes }
+import server/scenarios {
+  checkpoint, power_loss, send_sigterm, set_disk_fault, start, wait, write_bytes,
+}
 
 with scenarios
 
@@ -12,7 +14,12 @@ const semi =
 // It passes as a rigid. It's weighed 13.5 s after it sets off, and is gone 5.88 s after that.
 const good_truck = "TRUCK OK-1 tare=7000 cargo=9000 axles=6000,10000 spacings=4000 speed=3.6"
 
-fn with_server(scenario: fn()) { scenarios.run(main, settings: ["--port", "8090"], scenario) }
+// Time in the lane passes only by ADVANCE, so that a test can stop it at an exact moment.
+fn with_server(scenario: fn()) {
+  scenarios.run(main, settings: ["--port", "8090", "--manual"], scenario)
+}
+
+fn in_real_time(scenario: fn()) { scenarios.run(main, settings: ["--port", "8090"], scenario) }
 
 // Sends a request on the named connection, which stays open. Returns the reply, which is empty if
 // there wasn't one.
@@ -323,5 +330,52 @@ test "when operators give orders at once, a truck is dealt with once" {
       expect replies == ["ERR gone", "OK"] and outcomes() == ["diverted"]
       expect status_of("truck") == "2"
     }
+  })
+}
+
+// ## Real time
+
+test "the lane keeps time by itself, however long it was idle" {
+  in_real_time(() => {
+    send_all(["CLASS {rigid}"])
+    wait(1m)
+    send_all([good_truck])
+    wait(13s)
+    expect status_of("lane") == "crossing"
+    wait(1s)
+    expect status_of("lane") == "waiting"
+    wait(10s)
+    expect outcomes() == ["passed"] and status_of("barrier") == "down"
+  })
+}
+
+test "the lane stands still while the server is down, and a truck carries on from there" {
+  in_real_time(() => {
+    send_all(["CLASS {rigid}", good_truck])
+    wait(9s)  // One axle has crossed.
+    since = checkpoint()
+    send_sigterm()
+    expect since.exit_codes() == [0]
+
+    wait(1m)
+    start([])
+    expect values_of("lane", send_as("later", "STATUS")) == ["crossing"]
+    wait(5s)
+    expect values_of("axles", send_as("later", "POLL 0")) == ["6000,10000"]
+  })
+}
+
+test "the lane stands still while nothing can be saved" {
+  in_real_time(() => {
+    send_all(["CLASS {rigid}", good_truck])
+    wait(9s)
+    set_disk_fault(:full)
+    wait(30s)
+    expect send_as("writer", "BARRIER open") == "ERR down"
+    expect status_of("lane") == "crossing" and send("POLL 0") == "OK 0"
+
+    set_disk_fault(:ok)
+    wait(30s)
+    expect outcomes() == ["passed"] and status_of("mode") == "auto"
   })
 }

@@ -1,0 +1,32 @@
+// Moves the lane along with the machine's clock.
+import tasks
+import server/rules
+import ./state { database }
+
+// This only sets how fresh a caller's view is. Signals are timed to the microsecond regardless.
+const tick = 100ms
+
+// Runs until it's canceled. While nothing can be saved, the lane stands still.
+pub fn keep_time() {
+  var last_tick = Clock.monotonic(), is_stalled = false
+  while tasks.sleep(tick) is :woke {
+    now = Clock.monotonic()
+    elapsed = now - replace(edit last_tick, now)
+    if database.state().lane.is_at_rest() { continue }
+
+    advance(elapsed) catch e {
+      if not is_stalled and not tasks.is_canceled() { Log.line("the lane has stalled: {e}") }
+      is_stalled = true
+      continue
+    }
+
+    if is_stalled { Log.line("the lane is moving again") }
+    is_stalled = false
+  }
+}
+
+fn advance(time: Duration) {
+  tasks.isolated(
+    () => database.change(rules.no_caller(), (state, tx) => state.advance(time, tx.now))
+  )
+}
