@@ -379,3 +379,33 @@ test "the lane stands still while nothing can be saved" {
     expect outcomes() == ["passed"] and status_of("mode") == "auto"
   })
 }
+
+// ## Failures
+
+// This runs many times, with a crash, a power loss or a bad disk at each write in turn.
+test "whatever fails, a weighing that was seen is kept, and no truck is lost or weighed twice" {
+  with_server(() => {
+    send_all(["CLASS {rigid}", good_truck, good_truck.replace("6000,", "6100,"), "ADVANCE 9000"])
+    seen = simulate(() => {
+      _ = send_as("writer", "ADVANCE 8000")
+      send_as("reader", "WEIGHING 1")
+    })
+
+    expect send_as("later", "ADVANCE 60000") == "OK"
+    if seen.starts_with("OK") { expect send_as("later", "WEIGHING 1") == seen }
+    weighings = send_as("later", "POLL 0")
+    expect values_of("truck", weighings) == ["1", "2"]
+    expect values_of("axles", weighings) == ["6000,10000", "6100,10000"]
+  })
+}
+
+test "whatever fails, a reweigh happens whole or not at all, and a confirmed one is kept" {
+  with_server(() => {
+    send_all(["CLASS {rigid}", "{good_truck} script=stop:1", "ADVANCE 60000"])
+    reply = simulate(() => send_as("writer", "REWEIGH 1"))
+
+    expect send_as("later", "ADVANCE 60000") == "OK"
+    found = values_of("outcome", send_as("later", "POLL 0"))
+    expect found == ["reweighed", "passed"] or (found == ["waiting"] and reply != "OK")
+  })
+}

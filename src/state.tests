@@ -1,0 +1,49 @@
+// These tests break each rule in `State.rules` on purpose, which the commands never do.
+import ./samples { rigid }
+
+// Returns whether the rules allow this edit, after one truck has been weighed and diverted.
+fn is_allowed(make_edit: fn(edit State) fails Rejection) -> Bool {
+  var before = State()
+  weigh_one(edit before)
+  before.divert(WeighingNumber(1))
+
+  var after = copy before, tx = saved_state.fake_tx("", Moment.epoch())
+  make_edit(edit after)
+  saved_state.run_rules(before, after, edit tx)
+  tx.broken_rule is none
+}
+
+fn weigh_one(edit state: State) {
+  _ = state.enqueue(rigid())
+  state.advance(1m, Moment.epoch())
+}
+
+test "a weighing's records can't be changed or removed" {
+  first = WeighingNumber(1)
+  expect not is_allowed(state => _ = state.weighings.update(first, entry => entry.taken += 1s))
+  expect not is_allowed(state => state.recordings.remove(first))
+  expect not is_allowed(state => state.outcomes.put(first, :passed))
+}
+
+test "a weighing can't go unrecorded" {
+  expect is_allowed(state => weigh_one(edit state))
+  expect not is_allowed(state => {
+    weigh_one(edit state)
+    state.weighings.remove(WeighingNumber(2))
+  })
+}
+
+test "a full queue or class table refuses more" {
+  var state = State()
+  for _ in 0..max_queued { _ = state.enqueue(rigid()) }
+  expect state.enqueue(rigid()) fails Rejection.full
+
+  for i in 0..max_classes { state.put_class(narrow_class(i)) }
+  expect state.put_class(narrow_class(max_classes)) fails Rejection.full
+  state.put_class(narrow_class(0))  // It can still replace one.
+}
+
+fn narrow_class(i: Int) -> Class {
+  spacings = [classes.SpacingRange { low: 600 + i, high: 600 + i }]
+  Class { ..samples.rigid_class, name: "class-{i}", spacings }
+}
