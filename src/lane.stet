@@ -222,3 +222,10 @@ fn weigh(number: WeighingNumber, visit: Visit, signals: [Signal], policy: Policy
     verdict: judge(measure(signals), visit.truck.declaration, policy),
   }
 }
+
+// The scale never sees a script, so this is what ties its refusal to what the truck really did.
+pub proof fn stopping_or_reversing_gets_no_weight(truck: Truck) {
+  claim if truck.stops_or_reverses() {
+    if measure(truck.cross()) returns reading { reading is :invalid(_, _) }
+  }
+}
