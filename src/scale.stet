@@ -66,7 +66,7 @@ pub fn measure(signals: [Signal]) -> Reading {
   // Every hit is used once. An axle is a hit on each strip, and weighs what they read.
   spec all_hits = hits_in(signals)
   claim if result is :valid(measured) {
-    all_hits.size == 2 * measured.axles.size
+    signals.count(signal => signal.event is :hit(_, _)) == all_hits.size == 2 * measured.axles.size
       and every i, load in measured.axles { is_axle(all_hits[2 * i], all_hits[2 * i + 1], load) }
   }
 
