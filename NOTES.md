@@ -6,6 +6,9 @@ SPEC.md is a brief. These are the choices that its owner is likeliest to want ch
 - **How should the scale see a short stop?** To two strips, a pause between axles looks just like a
   longer wheelbase. So that no stop gets through, the loop here also reports when what's on it
   stands still. A loop that only reports presence couldn't keep rule 3.
+- **Does it matter that spacing can be fooled?** The strips time a truck only while an axle is
+  between them. One that slows between two axles, and speeds up again without stopping, seems
+  longer than it is. Its weights are right, but it may be put in the wrong class or groups.
 - **Where is the loop?** It has to tell vehicles apart at the strips, and to protect them at the
   barrier. So it's one detector with a coil at each, and a truck waits between the two.
 - **Who may operate the barrier?** The spec names no roles. There's no sign-in, so the server listens
@@ -20,3 +23,22 @@ SPEC.md is a brief. These are the choices that its owner is likeliest to want ch
 5. A truck gets past the barrier only if its weighing passed, or an operator let it through.
 6. A truck passes only if it's within its class's limits and weighs what it declared.
 7. A weighing that a caller has seen is never changed, lost or renumbered.
+
+## Other rules
+- Axles that are at most 1,800 mm apart are one group. `tridem` also limits a group of four or more,
+  and `axle` applies inside groups too. A group limit that's left out isn't checked.
+- A weight that equals its limit is allowed. A truck that's lighter than it declared is held too.
+- The class table starts empty, so every truck is held until there's a class for it.
+- A weighing is judged by the classes and the tolerance as they are when the truck clears the loop.
+  To apply later changes to a waiting truck, reweigh it.
+- A truck that reverses without recrossing a strip is reported as `stopped`.
+- The strips have no noise, so both read an axle's scripted load.
+- One truck is in the lane at a time. It takes 5 s to reach the loop, the barrier takes 3 s to rise
+  or lower, and the truck leaves at 10 km/h once it's fully up.
+- A reweighed truck goes ahead of the queue, and crosses at 5 km/h without its script. A truck that
+  passed can be reweighed or diverted too, until it sets off.
+- If the loop becomes occupied while the barrier is lowering, it goes back up. That lets nobody out.
+- The lane stands still while the server is down or can't save, and then carries on where it was.
+- `ADVANCE` also works in real time. A weighing's `time` is always the machine's, when it was saved.
+- Sending `TRUCK` again queues another truck, since plates needn't be unique.
+- A connection is closed after 10 minutes of silence.

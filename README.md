@@ -1,3 +1,113 @@
 # Border Axle Scale
 
-A TCP server that plays a drive-over truck scale at a border crossing. SPEC.md describes it.
+A TCP server that plays a drive-over truck scale at a border crossing. You give it vehicle classes
+and scripted trucks. It turns each truck into timed hits on two weighing strips and a presence loop,
+and works out the truck's speed, axle spacing and weights from those alone. The exit barrier opens
+if the truck is within its class's limits and weighs what it declared.
+
+    queue ──► [ loop: strip 1, strip 2 ] ──► waiting bay ──► [ loop: barrier ] ──► out
+
+## Running it
+
+    stet build
+    tmp/main --port 7000
+
+It listens on 127.0.0.1, with no sign-in, and saves everything in `--data DIR` (`data` by default).
+The lane runs in real time. With `--manual`, time in the lane passes only by `ADVANCE`.
+
+Connect with a client such as `nc 127.0.0.1 7000`, and type the lines that are marked `>`:
+
+    > CLASS semi spacings=3000-4000,5000-7000,1200-1500 gross=36000 axle=11500 tandem=18000
+    OK
+    > TRUCK AB-123 tare=14000 cargo=18000 axles=7000,11000,8000,8000 spacings=3600,5700,1310 speed=5 script=to:4000,stop:2000
+    OK 1
+    > ADVANCE 30000
+    OK
+    > POLL 0
+    OK 1
+    1 truck=1 plate=AB-123 declared=32000 verdict=invalid fault=stopped axle_count=4 outcome=waiting time=…
+    > REWEIGH 1
+    OK
+    > ADVANCE 30000
+    OK
+    > WEIGHING 2
+    OK 2 truck=1 plate=AB-123 reweigh_of=1 declared=32000 verdict=hold findings=misdeclared class=semi gross=34000 axles=7000,11000,8000,8000 spacings=3600,5700,1310 groups=1:7000,1:11000,2:16000 speed=5.0 outcome=waiting time=…
+    > STATUS
+    OK lane=waiting truck=1 loop=clear barrier=down mode=auto queued=0 weighings=2
+    > DIVERT 2
+    OK
+
+## The protocol
+
+A request is one line, of up to 4,096 bytes. The reply is `OK …` or `ERR …`, and a listing is `OK n`
+followed by n lines. Weights are in kg, lengths in mm, speeds in km/h and times in ms.
+
+| Request | What it does |
+|-|-|
+| `CLASS name spacings=LOW-HIGH,… gross=KG axle=KG [tandem=KG] [tridem=KG]` | Adds or replaces a class. It has a range for each gap between axles, from the front |
+| `UNCLASS name`, `CLASSES` | Removes a class, or lists them |
+| `TOLERANCE [KG]` | Shows or sets how far the gross weight may be from the declared tare plus cargo |
+| `TRUCK plate tare=KG cargo=KG axles=KG,… spacings=MM,… speed=KMH [script=STEP,…]` | Queues a truck, and replies with its id. `tare` and `cargo` are what it declares, and `axles` is what it really weighs |
+| `ADVANCE MS` | Moves the lane ahead, by up to a day |
+| `STATUS` | Shows the lane, the loop and the barrier |
+| `WEIGHING n`, `POLL n` | Shows weighing n, or lists up to 100 that came after it |
+| `SIGNALS n` | Lists what the sensors reported for weighing n, in microseconds since the truck reached the loop |
+| `REWEIGH n` | Sends the truck that's waiting after weighing n round to cross again |
+| `RELEASE n`, `DIVERT n` | Opens the barrier for that truck, or sends it off to inspection |
+| `BARRIER auto`, `open`, `closed` | Opens for one truck at a time, for all, or for none. It lowers only once the loop is clear |
+
+**A script** begins as the front axle reaches the first strip. `to:MM` drives until that axle is so
+far past the strip, in reverse if need be. `stop:MS` stands still, and `speed:KMH` changes speed.
+Then the truck drives on. `to` can go as far as the last axle reaching the second strip, which is
+the sum of the spacings plus 500.
+
+**A weighing's `verdict`** is one of these. Any truck but a `pass` waits for an operator, and so
+does the queue behind it.
+- `pass`.
+- `hold`, with `findings`: `unclassified`, `misdeclared`, or a limit that it's over, which is
+  `gross`, `axle:N` or `group:N`, counting from the front. `groups` gives each one's axles and load.
+- `invalid`, with no weights, and a `fault`: `stopped`, `reversed`, `fast` (over 15 km/h) or
+  `unsteady` (one axle crossed over 10% faster than another).
+
+Its `outcome` is `waiting` until the truck has gone, and then `passed`, `released`, `waved` (through
+an open barrier), `reweighed` or `diverted`.
+
+| `ERR` | Why |
+|-|-|
+| `args`, `bad FIELD` | The words don't fit the command, or that one is left out, repeated or out of range |
+| `missing` | There's no such class or weighing |
+| `overlap NAME` | A vehicle could fit both this class and that one |
+| `gone`, `closed` | That weighing's truck is no longer waiting, or it can't be released while the barrier is ordered closed |
+| `full` | There are already 200 classes, or 1,000 queued trucks |
+| `unknown`, `long`, `busy` | It isn't a command, it's too long, or there are too many connections. The connection is closed |
+| `down` | The data couldn't be saved or read, and the connection is closed. As when there's no reply, a write may or may not have happened |
+
+A truck has 2 to 20 axles, 600 to 20,000 mm apart, a speed of 0.1 to 200, and up to 32 steps, with
+stops of up to an hour. A weight is at most 1,000,000. A name or a plate is 1 to 32 letters, digits
+or hyphens.
+
+## What's proved
+
+- Each signal that the scale hears goes to exactly one vehicle. A valid weighing has one axle for
+  each pair of hits, which weighs their mean to the kg, and its gross weight is the sum of those.
+- A truck whose script stops or reverses makes signals that get no valid weight.
+- The barrier never lowers while the loop is occupied, and it's all the way up for as long as a
+  truck is under it.
+- A truck drives out only if its weighing passed, it was released after that weighing, or the
+  barrier is ordered open. None sets off while it's ordered closed.
+- A valid weighing passes exactly when it's within the tolerance of its declaration, and within the
+  gross, axle and group limits of the class that it was matched to.
+
+Two rules are checked on every change, which isn't saved if it breaks one: every weighing is
+recorded, and no record is ever changed or removed.
+
+The rest is only tested. That includes the lane playing each of a truck's signals to the scale, the
+speeds and spacings, the axle count of an invalid weighing, matching a class, which axles form a
+group, the protocol, keeping time, and surviving a crash.
+
+## The code
+
+In src/, a truck (trucks.stet) makes signals (sensors.stet), which scale.stet measures, and
+verdicts.stet judges by classes.stet and groups.stet. lane.stet joins those to barrier.stet, and
+state.stet saves it all. None of them waits or reads a clock. talk.stet passes requests from
+protocol.stet to commands.stet and queries.stet, and realtime.stet moves the lane.
