@@ -1,6 +1,6 @@
 // Compares a vehicle's reading with its class's limits, and with its declaration.
 import ./classes { Class, Limits }
-import ./groups { Group, group_axles }
+import ./groups { Group, group_axles, is_group }
 import ./scale { Fault, Measurement, Reading }
 import ./trucks { Declaration }
 import ./units { Kilograms, Name }
@@ -30,8 +30,10 @@ pub fn Verdict.is_pass(self) -> Bool { self is :weighed(report) and report.findi
 pub fn judge(reading: Reading, declaration: Declaration, policy: Policy) -> Verdict {
   // A reading's weights are reported as they are, and an invalid one is never given any.
   claim match reading {
-    :valid(measured) => result is :weighed(report) and report.measured == measured
-    :invalid(_, _) => result is :invalid(_, _)
+    :valid(measured) => result is :weighed(report)
+      and report.measured == measured
+      and report.groups == group_axles(measured.axles, measured.spacings)
+    :invalid(fault, axle_count) => result == :invalid(fault, axle_count)
   }
 
   // A vehicle passes exactly when it weighs what it declared, and is within its class's limits.
@@ -39,7 +41,7 @@ pub fn judge(reading: Reading, declaration: Declaration, policy: Policy) -> Verd
     == (reading is :valid(measured)
       and (measured.gross - declaration.tare - declaration.cargo).abs() <= policy.tolerance
       and policy.classes.first_where(class => class.fits(measured.spacings)) is some(class)
-      and is_within(measured, group_axles(measured.axles, measured.spacings), class.limits))
+      and is_within(measured.axles, measured.spacings, class.limits))
 
   match reading {
     :valid(measured) => :weighed(inspect(measured, declaration, policy))
@@ -47,15 +49,22 @@ pub fn judge(reading: Reading, declaration: Declaration, policy: Policy) -> Verd
   }
 }
 
-spec fn is_within(measured: Measurement, groups: [Group], limits: Limits) -> Bool {
-  measured.axles.sum() <= limits.gross
-    and (every load in measured.axles { load <= limits.axle })
-    and every group in groups { is_group_within(group, limits) }
+// It looks at every run of axles that's a group, so it doesn't depend on how the code finds them.
+pub spec fn is_within(axles: [Kilograms], spacings: [Int], limits: Limits) -> Bool {
+  axles.sum() <= limits.gross
+    and (every load in axles { load <= limits.axle })
+    and every start in 0..axles.size {
+      every end in start..=axles.size {
+        if is_group(spacings, start, end) {
+          is_group_within(end - start, axles[start..end].sum(), limits)
+        }
+      }
+    }
 }
 
-spec fn is_group_within(group: Group, limits: Limits) -> Bool {
-  (if group.axle_count == 2 and limits.tandem is some(limit) { group.load <= limit })
-    and (if group.axle_count >= 3 and limits.tridem is some(limit) { group.load <= limit })
+spec fn is_group_within(axle_count: Int, load: Int, limits: Limits) -> Bool {
+  (if axle_count == 2 and limits.tandem is some(limit) { load <= limit })
+    and (if axle_count >= 3 and limits.tridem is some(limit) { load <= limit })
 }
 
 fn inspect(measured: Measurement, declaration: Declaration, policy: Policy) -> Report {
@@ -73,7 +82,10 @@ fn inspect(measured: Measurement, declaration: Declaration, policy: Policy) -> R
 }
 
 fn overloads(measured: Measurement, groups: [Group], limits: Limits) -> List<Finding> {
-  claim result.is_empty() == is_within(measured, groups, limits)
+  claim result.is_empty()
+    == (measured.gross <= limits.gross
+      and (every load in measured.axles { load <= limits.axle })
+      and every group in groups { is_group_within(group.axle_count, group.load, limits) })
 
   var findings = List<Finding>()
   if measured.gross > limits.gross { findings.push(:over_gross) }
