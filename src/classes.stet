@@ -15,7 +15,15 @@ pub data Limits {
 pub data Class { name: Name, spacings: List<SpacingRange>, limits: Limits }
   where 1 <= spacings.size < max_axles
 
+// What it means to be in a class, for claims. It's kept apart from `fits`, which it checks.
+pub spec fn Class.describes(self, spacings: [Int]) -> Bool {
+  spacings.size == @spacings.size
+    and not any i, range in @spacings { spacings[i] < range.low or spacings[i] > range.high }
+}
+
 pub fn Class.fits(self, spacings: [Int]) -> Bool {
+  claim result == @describes(spacings)
+
   spacings.size == @spacings.size
     and every i in 0..spacings.size { @spacings[i].low <= spacings[i] <= @spacings[i].high }
 }
@@ -29,5 +37,13 @@ pub fn Class.overlaps(self, other: Class) -> Bool {
 
 // The table refuses classes that overlap, so their order can't decide a vehicle's limits.
 pub proof fn only_overlapping_classes_share_a_vehicle(a: Class, b: Class, spacings: [Int]) {
-  claim if a.fits(spacings) and b.fits(spacings) { a.overlaps(b) }
+  claim if a.describes(spacings) and b.describes(spacings) { a.overlaps(b) }
+}
+
+// So no class is refused without cause.
+pub proof fn overlapping_classes_share_a_vehicle(a: Class, b: Class) {
+  require a.overlaps(b)
+
+  spec spacings = range_list(0, a.spacings.size).map(i => max(a.spacings[i].low, b.spacings[i].low))
+  claim a.describes(spacings) and b.describes(spacings)
 }

@@ -46,16 +46,58 @@ pub State is saved_state.Stored {
     added = after.weighings.total_change(before.weighings, _ => 1)
     taken = after.lane.weighing_count - before.lane.weighing_count
     tx.guard_rule("every weighing is recorded", added == taken)
+
+    if not tx.skips_proof {
+      proved require if before.has_valid_classes() { after.has_valid_classes() }
+    }
   }
 }
+
+// Each class is saved under its name, and no vehicle could fit two of them.
+spec fn State.has_valid_classes(self) -> Bool {
+  (every name: Name {
+    if @classes.row(name) is some(class) { class.name == name }
+  })
+    and every first: Name, second: Name {
+      if first != second and @classes.row(first) is some(a) and @classes.row(second) is some(b) {
+        not a.overlaps(b)
+      }
+    }
+}
+
+pub proof fn new_state_is_valid() { claim State().has_valid_classes() }
 
 // ## Classes
 
 // They're in the order of their names.
 pub fn State.all_classes(self) -> List<Class> { @classes.all().values() }
 
+fn State.policy(self) -> Policy {
+  claim result.tolerance == @tolerance
+  claim every class in result.classes {
+    any name: Name { @classes.row(name) == class }
+  }
+
+  claim every name: Name {
+    if @classes.row(name) is some(class) { result.classes.has(class) }
+  }
+
+  claim if @has_valid_classes() { result.has_no_overlap() }
+
+  Policy { classes: @all_classes(), tolerance: @tolerance }
+}
+
 // Adds a class, or replaces the one that has its name.
 pub fn State.put_class(edit self, class: Class) {
+  claim if old @has_valid_classes() { @has_valid_classes() }
+  claim if succeeds { @classes.row(class.name) == class }
+
+  // It's refused only if there's no room, or another class overlaps it.
+  claim if fails {
+    old @classes.size() >= 200
+      or any other in old @all_classes() { other.name != class.name and other.overlaps(class) }
+  }
+
   for other in @all_classes() {
     if other.name != class.name and other.overlaps(class) { fail Rejection.overlap(other.name) }
   }
@@ -81,7 +123,7 @@ pub fn State.enqueue(edit self, truck: Truck) -> TruckId {
 
 // Plays the lane for that long, and records what happens. `now` is the date for the records.
 pub fn State.advance(edit self, time: Duration, now: Moment) {
-  policy = Policy { classes: @all_classes(), tolerance: @tolerance }
+  policy = @policy()
   var time_left = time
   loop {
     if @lane.stage is :empty { @admit_next() }

@@ -8,6 +8,27 @@ import ./units { Kilograms, Name }
 // What the user has set. A vehicle may weigh `tolerance` more or less than it declares.
 pub data Policy { classes: List<Class>, tolerance: Kilograms }
 
+pub spec fn Policy.has_no_overlap(self) -> Bool {
+  every a in @classes {
+    every b in @classes { a == b or not a.overlaps(b) }
+  }
+}
+
+// Whether a vehicle weighs what it declared, has a class, and is within the limits of every class
+// that it's in.
+pub spec fn Policy.allows(
+  self,
+  axles: [Kilograms],
+  spacings: [Int],
+  declaration: Declaration,
+) -> Bool {
+  (axles.sum() - declaration.tare - declaration.cargo).abs() <= @tolerance
+    and (any class in @classes { class.describes(spacings) })
+    and every class in @classes {
+      if class.describes(spacings) { is_within(axles, spacings, class.limits) }
+    }
+}
+
 // Axles and groups are numbered from 1, at the front.
 pub type Finding =
   | unclassified
@@ -40,8 +61,15 @@ pub fn judge(reading: Reading, declaration: Declaration, policy: Policy) -> Verd
   claim result.is_pass()
     == (reading is :valid(measured)
       and (measured.gross - declaration.tare - declaration.cargo).abs() <= policy.tolerance
-      and policy.classes.first_where(class => class.fits(measured.spacings)) is some(class)
+      and policy.classes.first_where(class => class.describes(measured.spacings)) is some(class)
       and is_within(measured.axles, measured.spacings, class.limits))
+
+  // So with a table that the server accepts, no vehicle gets by on another class's limits.
+  claim if policy.has_no_overlap() {
+    result.is_pass()
+      == (reading is :valid(measured)
+        and policy.allows(measured.axles, measured.spacings, declaration))
+  }
 
   match reading {
     :valid(measured) => :weighed(inspect(measured, declaration, policy))
@@ -50,7 +78,7 @@ pub fn judge(reading: Reading, declaration: Declaration, policy: Policy) -> Verd
 }
 
 // It looks at every run of axles that's a group, so it doesn't depend on how the code finds them.
-pub spec fn is_within(axles: [Kilograms], spacings: [Int], limits: Limits) -> Bool {
+spec fn is_within(axles: [Kilograms], spacings: [Int], limits: Limits) -> Bool {
   axles.sum() <= limits.gross
     and (every load in axles { load <= limits.axle })
     and every start in 0..axles.size {
