@@ -3,8 +3,8 @@
 import server/store
 import ./barrier { Barrier, Motion }
 import ./rejection { Rejection }
-import ./scale { measure, Scale }
-import ./sensors { Signal }
+import ./scale { hits_are_all_but_the_ends, measure, Scale }
+import ./sensors { has_standstill, Signal }
 import ./trucks { Declaration, Truck }
 import ./units { Name, Speed, TruckId, WeighingNumber }
 import ./verdicts { judge, Policy, Verdict }
@@ -228,4 +228,21 @@ pub proof fn stopping_or_reversing_gets_no_weight(truck: Truck) {
   claim if truck.stops_or_reverses() {
     if measure(truck.cross()) returns reading { reading is :invalid(_, _) }
   }
+}
+
+pub proof fn a_valid_weight_is_the_trucks_own(truck: Truck) {
+  claim if measure(truck.cross()) returns :valid(measured) {
+    measured.axles == truck.axles and measured.gross == truck.axles.sum()
+  }
+
+  if not has_standstill(truck.cross()) { hits_are_all_but_the_ends(truck.cross()) }
+}
+
+// A truck that keeps going forward is refused a weight only for its pace.
+pub proof fn keeping_on_is_no_fault(truck: Truck) {
+  require truck.stays_on_strips() and not truck.stops_or_reverses()
+
+  claim if measure(truck.cross()) returns :invalid(fault, _) { fault is :fast | :unsteady }
+
+  hits_are_all_but_the_ends(truck.cross())
 }

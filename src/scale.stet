@@ -1,6 +1,6 @@
 // Assembles the sensors' signals into vehicles, and measures each one. It never sees a script.
 import server/store
-import ./sensors { has_standstill, Signal, speed_over, Strip, strip_gap }
+import ./sensors { has_standstill, is_one_vehicle, Signal, speed_over, Strip, strip_gap }
 import ./units { divide_to_nearest, Kilograms, Kmh }
 
 const max_speed: Kmh = 15
@@ -70,6 +70,10 @@ pub fn measure(signals: [Signal]) -> Reading {
       and every i, load in measured.axles { is_axle(all_hits[2 * i], all_hits[2 * i + 1], load) }
   }
 
+  // It isn't accused of stopping or reversing without cause.
+  claim if result is :invalid(:stopped, _) { has_standstill(signals) }
+  claim if result is :invalid(:reversed, _) { not is_all_forward(all_hits) }
+
   hits = hits_in(signals)
   axle_count = count_axles(hits)
   if not is_all_forward(hits) { return :invalid(:reversed, axle_count) }
@@ -95,9 +99,33 @@ spec fn is_axle(first: Hit, second: Hit, load: Int) -> Bool {
 }
 
 fn hits_in(signals: [Signal]) -> List<Hit> {
+  claim result.size == signals.count(signal => signal.event is :hit(_, _))
+  claim every n, signal in signals {
+    if signal.event is :hit(strip, load) {
+      result.get(hits_before(signals, n)) == Hit { at: signal.at, strip, load }
+    }
+  }
+
   signals.filter_map(signal => {
     if signal.event is :hit(strip, load) { Hit { at: signal.at, strip, load } } else { none }
   })
+}
+
+pub proof fn hits_are_all_but_the_ends(signals: [Signal]) {
+  require is_one_vehicle(signals) and not has_standstill(signals)
+
+  spec hits = hits_in(signals)
+  claim hits.size == signals.size - 2
+  claim every i, hit in hits { signals[i + 1].event == :hit(hit.strip, hit.load) }
+
+  prove every n in 1..signals.size { hits_before(signals, n) == n - 1 }
+  prove every i in 0..hits.size {
+    hits_before(signals, i + 1) == i and signals[i + 1].event is :hit(_, _)
+  }
+}
+
+spec fn hits_before(signals: [Signal], n: Int) -> Int {
+  signals.first_items(n).count(signal => signal.event is :hit(_, _))
 }
 
 // A vehicle that's going forward hits the two strips in turn.

@@ -23,6 +23,18 @@ pub spec fn has_standstill(signals: [Signal]) -> Bool {
   any signal in signals { signal.event is :standstill }
 }
 
+// The loop is occupied before anything else is signaled, and clears only once, after all the rest.
+pub spec fn is_one_vehicle(signals: [Signal]) -> Bool {
+  is_on_loop(signals[..max(signals.size - 1, 0)])
+    and signals[signals.size - 1].event is :loop_cleared
+}
+
+pub spec fn is_on_loop(signals: [Signal]) -> Bool {
+  signals.size > 0
+    and signals[0].event is :loop_occupied
+    and every i in 1..signals.size { signals[i].event is :hit(_, _) | :standstill }
+}
+
 pub fn travel_time(millimeters: Int, speed: Kmh) -> Duration {
   require speed > 0
 

@@ -1,5 +1,7 @@
 // A scripted vehicle, and the signals that it makes as it crosses the strips.
-import ./sensors { Event, has_standstill, Signal, Strip, strip_gap, travel_time }
+import ./sensors {
+  Event, has_standstill, is_on_loop, is_one_vehicle, Signal, Strip, strip_gap, travel_time,
+}
 import ./units { Kilograms, max_axles, Name, Spacing, Speed }
 
 pub const max_steps = 32
@@ -59,14 +61,37 @@ spec fn is_stop_or_reversal(script: [Step], j: Int) -> Bool {
       and any i in 0..j { script.get(i) is some(:move_to(earlier)) and later < earlier })
 }
 
+// Whether all that comes between the loop's two signals is each axle's hit on each strip, in turn.
+pub spec fn Truck.hits_each_strip_once(self, signals: [Signal]) -> Bool {
+  signals.size == 2 * @axles.size + 2 and every i, load in @axles {
+    signals[2 * i + 1].event == :hit(:first, load)
+      and signals[2 * i + 2].event == :hit(:second, load)
+  }
+}
+
 // Returns the signals in the order of their times.
 pub fn Truck.cross(self) -> List<Signal> {
+  claim is_one_vehicle(result)
   claim if @stops_or_reverses() { has_standstill(result) }
+  claim if @stays_on_strips() and not @stops_or_reverses() { not has_standstill(result) }
+  claim has_standstill(result) or @hits_each_strip_once(result)
 
   var drive = Drive { marks: @marks(), speed: @speed }
+  spec marks = drive.marks
   drive.report(:loop_occupied)
   drive.move_to(0)
   for done, step in @script {
+    invariant drive.marks == marks and is_on_loop(drive.signals)
+    invariant has_standstill(drive.signals) or drive.has_hit_each_mark_behind()
+
+    // It stands still only if its script makes it.
+    invariant if not @stops_or_reverses() {
+      not has_standstill(drive.signals)
+        and (drive.position == 0 or any j in 0..done {
+          @script[j] is :move_to(earlier) and earlier == drive.position
+        })
+    }
+
     // Until it has stood still, the truck has only gone forward.
     invariant has_standstill(drive.signals)
       or (not drive.is_reversing and every j in 0..done {
@@ -89,10 +114,29 @@ pub fn Truck.cross(self) -> List<Signal> {
 // A position at which one of the truck's axles is on a strip.
 data Mark { position: Int, strip: Strip, load: Kilograms }
 
-// They're in the order of their positions.
+spec fn is_ascending(marks: [Mark]) -> Bool {
+  every j in 0..marks.size {
+    every i in 0..j { marks[i].position <= marks[j].position }
+  }
+}
+
 fn Truck.marks(self) -> List<Mark> {
+  claim is_ascending(result) and result.size == 2 * @axles.size
+  claim every mark in result { 0 <= mark.position <= @spacings.sum() + strip_gap }
+  claim every i, load in @axles {
+    result[2 * i].strip is :first
+      and result[2 * i].load == load
+      and result[2 * i + 1].strip is :second
+      and result[2 * i + 1].load == load
+  }
+
   var marks = List<Mark>()
   for index, load in @axles {
+    invariant is_ascending(marks) and marks.size == 2 * index
+    invariant every mark in marks {
+      0 <= mark.position <= @spacings[..max(index - 1, 0)].sum() + strip_gap
+    }
+
     position = @spacings[..index].sum()
     marks.push(Mark { position, strip: :first, load })
     marks.push(Mark { position: position + strip_gap, strip: :second, load })
@@ -111,6 +155,16 @@ type Drive {
   signals: List<Signal> = [],
 }
 
+// Whether it has hit the marks up to its position, once each and in order, and no others.
+spec fn Drive.has_hit_each_mark_behind(self) -> Bool {
+  hit_count = @signals.size - 1
+  0 <= hit_count <= @marks.size
+    and (every i, mark in @marks { (i < hit_count) == (mark.position <= @position) })
+    and every i in 0..hit_count {
+      @signals[i + 1].event == :hit(@marks[i].strip, @marks[i].load)
+    }
+}
+
 fn Drive.report(edit self, event: Event) { @signals.push(Signal { at: @now, event }) }
 
 fn Drive.stop(edit self, pause: Pause) {
@@ -119,10 +173,18 @@ fn Drive.stop(edit self, pause: Pause) {
 }
 
 fn Drive.move_to(edit self, target: Int) {
-  claim @position == target
+  claim @position == target and @marks == old @marks
+  claim if is_on_loop(old @signals) { is_on_loop(@signals) }
   claim if has_standstill(old @signals) { has_standstill(@signals) }
   claim if not old @is_reversing {
     if target < old @position { has_standstill(@signals) } else { not @is_reversing }
+  }
+
+  claim if not old @is_reversing and target >= old @position {
+    has_standstill(@signals) == has_standstill(old @signals)
+      and if is_ascending(@marks) and (old self).has_hit_each_mark_behind() {
+        @has_hit_each_mark_behind()
+      }
   }
 
   if target == @position { return }
@@ -134,12 +196,36 @@ fn Drive.move_to(edit self, target: Int) {
   // An axle that's exactly on a strip has crossed it, and hits it again if it backs off.
   (low, high) = (min(@position, target), max(@position, target))
   var crossed = @marks.filter(mark => low < mark.position <= high)
+  proof crossed_marks_are_a_run(@marks, old @signals.size - 1, low, high)
   if @is_reversing { crossed.reverse() }
-  for mark in crossed {
+  spec earlier = @signals
+  for done, mark in crossed {
+    invariant @signals.size == earlier.size + done and earlier.is_prefix_of(@signals)
+    invariant every i in earlier.size..@signals.size {
+      @signals[i].event == :hit(crossed[i - earlier.size].strip, crossed[i - earlier.size].load)
+    }
+
     at = @now + travel_time((mark.position - @position).abs(), @speed)
     @signals.push(Signal { at, event: :hit(mark.strip, mark.load) })
   }
 
   @now += travel_time(high - low, @speed)
   @position = target
+}
+
+// If the first `behind` marks are those up to `low`, then the marks from there to `high` come next.
+proof fn crossed_marks_are_a_run(marks: [Mark], behind: Int, low: Int, high: Int) {
+  spec crossed = marks.filter(mark => low < mark.position <= high)
+  claim if is_ascending(marks)
+      and low <= high
+      and 0 <= behind <= marks.size
+      and every i, mark in marks { (i < behind) == (mark.position <= low) } {
+    behind + crossed.size <= marks.size
+      and (every i in 0..crossed.size { crossed[i] == marks[behind + i] })
+      and every i, mark in marks { (i < behind + crossed.size) == (mark.position <= high) }
+  }
+
+  if marks.size > 0 {
+    crossed_marks_are_a_run(marks[..marks.size - 1], min(behind, marks.size - 1), low, high)
+  }
 }
