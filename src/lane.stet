@@ -24,10 +24,29 @@ pub data Weighing {
   verdict: Verdict,
 }
 
+// Whether it names that truck, and any weights that it gives are that truck's own.
+pub spec fn Weighing.is_of(self, visit: Visit) -> Bool {
+  @truck == visit.id
+    and @plate == visit.truck.plate
+    and @reweigh_of == visit.reweigh_of
+    and @declaration == visit.truck.declaration
+    and if @verdict is :weighed(report) {
+      report.measured.axles == visit.truck.axles and not visit.truck.stops_or_reverses()
+    }
+}
+
 // A truck that's between the loop's two coils.
 pub data Waiting { visit: Visit, weighing: Weighing, is_released: Bool = false }
 
 pub type Stage = empty | approaching(Visit) | crossing(Visit) | waiting(Waiting) | leaving(Visit)
+
+pub spec fn Stage.visit(self) -> Visit? {
+  match self {
+    :empty => none
+    :approaching(visit) | :crossing(visit) | :leaving(visit) => visit
+    :waiting(waiting) => waiting.visit
+  }
+}
 
 // What became of a truck after a weighing.
 pub type Outcome =
@@ -58,9 +77,21 @@ pub type Lane {
   // While a truck is under the barrier, the loop knows it, and the arm is all the way up.
   claim if @stage is :leaving(_) { @scale.is_loop_occupied() and @barrier.is_up() }
 
+  // So that the claims which start from a valid lane cover every call.
+  claim every method {
+    if (old self).is_valid() { @is_valid() }
+  }
+
   // The barrier never lowers while the loop is occupied.
   claim every method {
     if old @is_loop_occupied() { @barrier.lift >= old @barrier.lift }
+  }
+
+  // Whatever the scale has heard, it never lowers on a truck that's on the strips or under it.
+  claim every method {
+    if (old self).is_valid() and old @stage is :crossing(_) | :leaving(_) {
+      @barrier.lift >= old @barrier.lift
+    }
   }
 
   // A truck drives out only from the barrier, and only if it passed or an operator let it.
@@ -79,13 +110,57 @@ pub type Lane {
     if @stage is :waiting(waiting) and waiting.is_released { old @stage == @stage }
   }
 
+  // A truck keeps its weighing for as long as it waits, and gets one only by crossing.
+  claim every method {
+    if @stage is :waiting(waiting) {
+      match old @stage {
+        :waiting(before) => before.visit == waiting.visit and before.weighing == waiting.weighing
+        :crossing(visit) => visit == waiting.visit and @weighing_count == old @weighing_count + 1
+        else => false
+      }
+    }
+  }
+
+  claim every method except [step] { @weighing_count == old @weighing_count }
+
+  // No truck takes another's place, or leaves the lane but by the barrier or the side road.
+  claim every method except [admit, reweigh, divert] {
+    @stage.visit() == (old @stage).visit() or (old @stage is :leaving(_) and @stage is :empty)
+  }
+
 pub Lane is store.Row
 
-pub fn Lane.new() -> Lane { Lane {} }
+pub fn Lane.new() -> Lane {
+  claim result.is_valid() and result.stage is :empty and result.weighing_count == 0
+
+  Lane {}
+}
+
+// The scale has heard only what the crossing truck has signaled so far, and a waiting truck's
+// weighing is its own. This isn't a claim on the type, since that would be tested on each saved
+// lane that's read, by playing its truck again.
+pub spec fn Lane.is_valid(self) -> Bool {
+  match @stage {
+    :empty => @scale.heard.is_empty()
+    :approaching(_) => @scale.heard.is_empty()
+    :crossing(visit) => not @upcoming.is_empty()
+      and visit.truck.cross() returns _
+      and @scale.heard + @upcoming.reversed() == visit.truck.cross()
+      and (not @scale.heard.is_empty() or @countdown == 0s)
+    :waiting(waiting) => @scale.heard.is_empty()
+      and Int(waiting.weighing.number) == @weighing_count
+      and waiting.weighing.is_of(waiting.visit)
+    :leaving(_) => true
+  }
+}
 
 pub fn Lane.is_loop_occupied(self) -> Bool { @scale.is_loop_occupied() }
 
-pub fn Lane.barrier_motion(self) -> Motion { @barrier.motion(@should_open(), @is_loop_occupied()) }
+pub fn Lane.barrier_motion(self) -> Motion {
+  claim if @is_loop_occupied() { result is not :lowering }
+
+  @barrier.motion(@should_open(), @is_loop_occupied())
+}
 
 fn Lane.should_open(self) -> Bool {
   @mode is :open or (@stage is :waiting(waiting) and @permit(waiting) is not none)
@@ -102,6 +177,8 @@ fn Lane.permit(self, waiting: Waiting) -> Outcome? {
 pub fn Lane.admit(edit self, visit: Visit) {
   require @stage is :empty
 
+  claim @stage == :approaching(visit)
+
   @stage = :approaching(visit)
   @countdown = approach_time
 }
@@ -109,7 +186,11 @@ pub fn Lane.admit(edit self, visit: Visit) {
 // ## An operator's orders
 
 // Closing takes effect once the loop is clear.
-pub fn Lane.set_mode(edit self, mode: Mode) { @mode = mode }
+pub fn Lane.set_mode(edit self, mode: Mode) {
+  claim @mode == mode
+
+  @mode = mode
+}
 
 pub fn Lane.release(edit self, number: WeighingNumber) {
   claim if @stage != old @stage {
@@ -125,6 +206,18 @@ pub fn Lane.release(edit self, number: WeighingNumber) {
 
 // The truck goes round ahead of the queue, and this time its driver crosses properly.
 pub fn Lane.reweigh(edit self, number: WeighingNumber) {
+  claim if succeeds {
+    old @stage is :waiting(waiting)
+      and waiting.weighing.number == number
+      and @stage is :approaching(again)
+      and again.id == waiting.visit.id
+      and again.reweigh_of == number
+      and again.truck.is_same_vehicle(waiting.visit.truck)
+      and again.truck.script.is_empty()
+  } else {
+    @stage == old @stage
+  }
+
   visit = @waiting_after(number).visit
   truck = Truck { ..visit.truck, speed: reweigh_speed, script: [] }
   @stage = :empty
@@ -132,6 +225,12 @@ pub fn Lane.reweigh(edit self, number: WeighingNumber) {
 }
 
 pub fn Lane.divert(edit self, number: WeighingNumber) {
+  claim if succeeds {
+    old @stage is :waiting(waiting) and waiting.weighing.number == number and @stage is :empty
+  } else {
+    @stage == old @stage
+  }
+
   _ = @waiting_after(number)
   @stage = :empty
 }
@@ -160,6 +259,36 @@ pub fn Lane.step(edit self, edit time_left: Duration, policy: Policy) -> Progres
     @weighing_count == old @weighing_count
   }
 
+  // Those are the crossing truck's own signals: all of them, once each and in order.
+  claim if (old self).is_valid() and result is :weighed(weighing, signals) {
+    old @stage is :crossing(visit) and signals == visit.truck.cross() and weighing.is_of(visit)
+  }
+
+  // While a truck is on the strips, no time passes with the loop clear.
+  claim if (old self).is_valid() and old @stage is :crossing(_) {
+    old @is_loop_occupied() or (time_left == old time_left and @is_loop_occupied())
+  }
+
+  // A truck's setting off is reported, with its weighing and the true reason.
+  claim (result is :let_out(_, _)) == (old @stage is :waiting(_) and @stage is not :waiting(_))
+  claim if result is :let_out(number, outcome) {
+    old @stage is :waiting(waiting)
+      and number == waiting.weighing.number
+      and @mode is not :closed
+      and match outcome {
+        :passed => waiting.weighing.verdict.is_pass()
+        :released => waiting.is_released and not waiting.weighing.verdict.is_pass()
+        :waved => @mode is :open and not waiting.weighing.verdict.is_pass()
+        :reweighed | :diverted => false
+      }
+  }
+
+  // A truck that may go does go, once the barrier has had time to rise.
+  claim if old @stage is :waiting(waiting) and old time_left >= 3s and @mode is not :closed {
+    (result is :let_out(_, _))
+      == (waiting.weighing.verdict.is_pass() or waiting.is_released or @mode is :open)
+  }
+
   wait = @time_to_next_event()
   spent = min(wait else time_left, time_left)
   @barrier.run(spent, @should_open(), @is_loop_occupied())
@@ -179,6 +308,8 @@ pub fn Lane.step(edit self, edit time_left: Duration, policy: Policy) -> Progres
       @countdown = @upcoming.last().map(next => next.at - signal.at)
       signals = @scale.hear(signal) else return :moved_on
 
+      proof a_valid_weight_is_the_trucks_own(visit.truck)
+      proof stopping_or_reversing_gets_no_weight(visit.truck)
       @weighing_count += 1
       weighing = weigh(WeighingNumber(@weighing_count), visit, signals, policy)
       @stage = :waiting(Waiting { visit, weighing })

@@ -38,6 +38,14 @@ pub data Truck {
     and spacings.size == axles.size - 1
     and script.size <= max_steps
 
+// Whether they differ only in how they're driven.
+pub spec fn Truck.is_same_vehicle(self, other: Truck) -> Bool {
+  @plate == other.plate
+    and @declaration == other.declaration
+    and @axles == other.axles
+    and @spacings == other.spacings
+}
+
 // The position at which the last axle is on the second strip.
 pub fn Truck.last_position(self) -> Int { @spacings.sum() + strip_gap }
 
