@@ -4,6 +4,8 @@ import ./state { State }
 
 // Returns the reply.
 pub fn run(edit state: State, command: Command, now: Moment) -> Text {
+  claim if succeeds { state.follows_from(old state) }
+
   var reply = "OK"
   match command {
     :put_class(class) => state.put_class(class)
@@ -17,6 +19,7 @@ pub fn run(edit state: State, command: Command, now: Moment) -> Text {
     :set_mode(mode) => state.set_mode(mode)
   }
 
+  prove state.follows_from(old state) by { cases command }
   state.advance(0s, now)  // A truck that's now free to move sets off at once.
   reply
 }

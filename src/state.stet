@@ -4,10 +4,11 @@ import server/store
 import ./classes { Class }
 import ./lane { Lane, Mode, Outcome, Visit, Weighing }
 import ./rejection { Rejection }
+import ./scale { measure }
 import ./sensors { Signal }
 import ./trucks { Truck }
 import ./units { Kilograms, Name, TruckId, WeighingNumber }
-import ./verdicts { Policy }
+import ./verdicts { judge, Policy }
 
 const max_classes = 200
 const max_queued = 1_000
@@ -41,31 +42,22 @@ pub State is saved_state.Stored {
     records_are_fixed = after.weighings.all_old_rows(before.weighings, _ => false)
       and after.recordings.all_old_rows(before.recordings, _ => false)
       and after.outcomes.all_old_rows(before.outcomes, _ => false)
-    tx.guard_rule("a weighing's records are never changed or removed", records_are_fixed)
+    kept_fixed =
+      tx.keeps_rule("a weighing's records are never changed or removed", records_are_fixed)
+    proved require kept_fixed
 
     added = after.weighings.total_change(before.weighings, _ => 1)
     taken = after.lane.weighing_count - before.lane.weighing_count
-    tx.guard_rule("every weighing is recorded", added == taken)
+    kept_recorded = tx.keeps_rule("every weighing is recorded", added == taken)
+    proved require kept_recorded
 
+    // These are proved of every change, and never run.
     if not tx.skips_proof {
       proved require if before.has_valid_classes() { after.has_valid_classes() }
+      proved require if before.has_valid_lane() { after.has_valid_lane() }
     }
   }
 }
-
-// Each class is saved under its name, and no vehicle could fit two of them.
-spec fn State.has_valid_classes(self) -> Bool {
-  (every name: Name {
-    if @classes.row(name) is some(class) { class.name == name }
-  })
-    and every first: Name, second: Name {
-      if first != second and @classes.row(first) is some(a) and @classes.row(second) is some(b) {
-        not a.overlaps(b)
-      }
-    }
-}
-
-pub proof fn new_state_is_valid() { claim State().has_valid_classes() }
 
 // ## Classes
 
@@ -114,6 +106,8 @@ pub fn State.remove_class(edit self, name: Name) {
 // ## The lane
 
 pub fn State.enqueue(edit self, truck: Truck) -> TruckId {
+  claim if succeeds { @queue.row(result) == truck }
+
   if @queue.size() >= max_queued { fail Rejection.full }
   @truck_count += 1
   id = TruckId(@truck_count)
@@ -123,23 +117,53 @@ pub fn State.enqueue(edit self, truck: Truck) -> TruckId {
 
 // Plays the lane for that long, and records what happens. `now` is the date for the records.
 pub fn State.advance(edit self, time: Duration, now: Moment) {
+  claim @follows_from(old self)
+  claim if (old self).has_valid_lane() {
+    @has_judged_since(old self, @policy()) and @has_weighed_own_trucks_since(old self)
+  }
+
   policy = @policy()
   var time_left = time
+  spec start = self
   loop {
-    if @lane.stage is :empty { @admit_next() }
-    match @lane.step(edit time_left, policy) {
-      :out_of_time => return
-      :moved_on => {}
-      :weighed(weighing, signals) => {
-        @weighings.insert(weighing.number, Entry { taken: now, weighing })
-        @recordings.insert(weighing.number, Recording { signals })
-      }
-      :let_out(number, outcome) => @outcomes.insert(number, outcome)
+    invariant @follows_from(start)
+    invariant if start.has_valid_lane() {
+      @has_judged_since(start, policy)
+        and @has_weighed_own_trucks_since(start)
+        and @has_no_new_truck_since(start)
     }
+
+    if @lane.stage is :empty { @admit_next() }
+    if not @step(edit time_left, policy, now) { return }
   }
 }
 
+// Plays the lane up to its next event, and records that. Returns false if the time ran out first.
+fn State.step(edit self, edit time_left: Duration, policy: Policy, now: Moment) -> Bool {
+  claim @follows_from(old self)
+  claim if (old self).has_valid_lane() {
+    @has_judged_since(old self, policy)
+      and @has_weighed_own_trucks_since(old self)
+      and @has_no_new_truck_since(old self)
+  }
+
+  match @lane.step(edit time_left, policy) {
+    :out_of_time => return false
+    :moved_on => {}
+    :weighed(weighing, signals) => {
+      @weighings.insert(weighing.number, Entry { taken: now, weighing })
+      @recordings.insert(weighing.number, Recording { signals })
+    }
+    :let_out(number, outcome) => @outcomes.insert(number, outcome)
+  }
+
+  true
+}
+
 fn State.admit_next(edit self) {
+  claim @follows_from(old self)
+  claim if (old self).has_valid_lane() { @has_no_new_truck_since(old self) }
+
   [(id, truck)] = @queue.all().limit(1).to_list() else return
   @queue.remove(id)
   @lane.admit(Visit { id, truck })
@@ -161,3 +185,104 @@ pub fn State.divert(edit self, number: WeighingNumber) {
 pub fn State.release(edit self, number: WeighingNumber) { @lane.release(number) }
 
 pub fn State.set_mode(edit self, mode: Mode) { @lane.set_mode(mode) }
+
+// ## What's proved of the saved data
+
+pub proof fn new_state_is_valid() {
+  claim State().has_valid_classes() and State().has_valid_lane()
+}
+
+// What `State.rules` asks, in a form that a claim can state of one part of a change.
+pub spec fn State.follows_from(self, before: State) -> Bool {
+  (if before.has_valid_classes() { @has_valid_classes() })
+    and (if before.has_valid_lane() { @has_valid_lane() })
+    and @weighings.sum_change(before.weighings, _ => 1)
+      == @lane.weighing_count - before.lane.weighing_count
+    and @recordings.has_same_origin(before.recordings)
+    and @outcomes.has_same_origin(before.outcomes)
+    and every number: WeighingNumber {
+      (if before.weighings.row(number) is some(row) { @weighings.row(number) == row })
+        and (if before.recordings.row(number) is some(row) { @recordings.row(number) == row })
+        and (if before.outcomes.row(number) is some(row) { @outcomes.row(number) == row })
+    }
+}
+
+// Each class is saved under its name, and no vehicle could fit two of them.
+spec fn State.has_valid_classes(self) -> Bool {
+  (every name: Name {
+    if @classes.row(name) is some(class) { class.name == name }
+  })
+    and every first: Name, second: Name {
+      if first != second and @classes.row(first) is some(a) and @classes.row(second) is some(b) {
+        not a.overlaps(b)
+      }
+    }
+}
+
+// No two trucks share an id, the records are numbered from 1 with no gaps, and a truck at the
+// barrier goes by the weighing that's saved.
+pub spec fn State.has_valid_lane(self) -> Bool {
+  @lane.is_valid()
+    and @lane.weighing_count >= 0
+    and (every id: TruckId {
+      if @queue.row(id) is not none { Int(id) <= @truck_count }
+    })
+    and (if @lane.stage.visit() is some(visit) {
+      Int(visit.id) <= @truck_count and @queue.row(visit.id) is none
+    })
+    and (if @lane.stage is :waiting(waiting) {
+      @weighings.row(waiting.weighing.number)?.weighing == waiting.weighing
+    })
+    and every number: WeighingNumber {
+      if 1 <= Int(number) <= @lane.weighing_count {
+        @is_recorded(number)
+      } else {
+        @weighings.row(number) is none
+          and @recordings.row(number) is none
+          and @outcomes.row(number) is none
+      }
+    }
+}
+
+// It's saved under its own number with its signals, and has an outcome once its truck has gone.
+spec fn State.is_recorded(self, number: WeighingNumber) -> Bool {
+  @weighings.row(number) is some(entry)
+    and entry.weighing.number == number
+    and @recordings.row(number) is not none
+    and (@outcomes.row(number) is none)
+      == (@lane.stage is :waiting(waiting) and waiting.weighing.number == number)
+    and if @outcomes.row(number) == :passed { entry.weighing.verdict.is_pass() }
+}
+
+// Each new weighing is the verdict on the signals that are saved with it.
+spec fn State.has_judged_since(self, before: State, policy: Policy) -> Bool {
+  every number: WeighingNumber {
+    if before.weighings.row(number) is none and @weighings.row(number) is some(entry) {
+      @recordings.row(number) is some(recording)
+        and entry.weighing.verdict
+          == judge(measure(recording.signals), entry.weighing.declaration, policy)
+    }
+  }
+}
+
+// Each new weighing is of the truck that had its id, and is saved with that truck's signals.
+spec fn State.has_weighed_own_trucks_since(self, before: State) -> Bool {
+  every number: WeighingNumber {
+    if before.weighings.row(number) is none and @weighings.row(number) is some(entry) {
+      before.visit(entry.weighing.truck) is some(visit)
+        and entry.weighing.is_of(visit)
+        and @recordings.row(number) is some(recording)
+        and recording.signals == visit.truck.cross()
+    }
+  }
+}
+
+spec fn State.has_no_new_truck_since(self, before: State) -> Bool {
+  every id: TruckId { @visit(id) is none or @visit(id) == before.visit(id) }
+}
+
+// The truck that has that id, if it's in the lane or the queue.
+spec fn State.visit(self, id: TruckId) -> Visit? {
+  if @lane.stage.visit() is some(visit) and visit.id == id { return visit }
+  if @queue.row(id) is some(truck) { Visit { id, truck } } else { none }
+}
