@@ -1,10 +1,40 @@
 // The requests that write. Each edits a draft of the State, which is dropped if it's rejected.
 import ./protocol { Command }
 import ./state { State }
+import ./units { WeighingNumber }
 
 // Returns the reply.
 pub fn run(edit state: State, command: Command, now: Moment) -> Text {
   claim if succeeds { state.follows_from(old state) }
+
+  // The barrier's orders are the ones that callers gave.
+  claim if succeeds {
+    state.lane.mode == if command is :set_mode(mode) { mode } else { old state.lane.mode }
+  }
+
+  claim if succeeds {
+    every number: WeighingNumber {
+      if state.lane.stage.is_released(number) {
+        (old state.lane.stage).is_released(number) or command == :release(number)
+      }
+    }
+  }
+
+  // A truck's outcome is the one that those orders call for.
+  claim if succeeds {
+    every number: WeighingNumber {
+      if (old state.outcomes).row(number) is none and state.outcomes.row(number) is some(outcome) {
+        match outcome {
+          :passed => state.lane.mode is not :closed
+          :released => state.lane.mode is not :closed
+            and ((old state.lane.stage).is_released(number) or command == :release(number))
+          :waved => state.lane.mode is :open
+          :reweighed => command == :reweigh(number)
+          :diverted => command == :divert(number)
+        }
+      }
+    }
+  }
 
   var reply = "OK"
   match command {

@@ -48,6 +48,11 @@ pub spec fn Stage.visit(self) -> Visit? {
   }
 }
 
+// Whether an operator has released the truck that's waiting after that weighing.
+pub spec fn Stage.is_released(self, number: WeighingNumber) -> Bool {
+  self is :waiting(waiting) and waiting.weighing.number == number and waiting.is_released
+}
+
 // What became of a truck after a weighing.
 pub type Outcome =
   | passed     // It drove out, since it passed.
@@ -193,6 +198,12 @@ pub fn Lane.set_mode(edit self, mode: Mode) {
 }
 
 pub fn Lane.release(edit self, number: WeighingNumber) {
+  claim succeeds
+    == (old @stage is :waiting(waiting)
+      and waiting.weighing.number == number
+      and 1 <= Int(number) <= @weighing_count
+      and @mode is not :closed)
+  claim if succeeds { @stage.is_released(number) }
   claim if @stage != old @stage {
     old @stage is :waiting(waiting)
       and waiting.weighing.number == number

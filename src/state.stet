@@ -117,7 +117,7 @@ pub fn State.enqueue(edit self, truck: Truck) -> TruckId {
 
 // Plays the lane for that long, and records what happens. `now` is the date for the records.
 pub fn State.advance(edit self, time: Duration, now: Moment) {
-  claim @follows_from(old self)
+  claim @follows_from(old self) and @has_obeyed_since(old self)
   claim if (old self).has_valid_lane() {
     @has_judged_since(old self, @policy()) and @has_weighed_own_trucks_since(old self)
   }
@@ -126,7 +126,7 @@ pub fn State.advance(edit self, time: Duration, now: Moment) {
   var time_left = time
   spec start = self
   loop {
-    invariant @follows_from(start)
+    invariant @follows_from(start) and @has_obeyed_since(start)
     invariant if start.has_valid_lane() {
       @has_judged_since(start, policy)
         and @has_weighed_own_trucks_since(start)
@@ -140,7 +140,7 @@ pub fn State.advance(edit self, time: Duration, now: Moment) {
 
 // Plays the lane up to its next event, and records that. Returns false if the time ran out first.
 fn State.step(edit self, edit time_left: Duration, policy: Policy, now: Moment) -> Bool {
-  claim @follows_from(old self)
+  claim @follows_from(old self) and @has_obeyed_since(old self)
   claim if (old self).has_valid_lane() {
     @has_judged_since(old self, policy)
       and @has_weighed_own_trucks_since(old self)
@@ -161,7 +161,7 @@ fn State.step(edit self, edit time_left: Duration, policy: Policy, now: Moment) 
 }
 
 fn State.admit_next(edit self) {
-  claim @follows_from(old self)
+  claim @follows_from(old self) and @has_obeyed_since(old self)
   claim if (old self).has_valid_lane() { @has_no_new_truck_since(old self) }
 
   [(id, truck)] = @queue.all().limit(1).to_list() else return
@@ -233,6 +233,7 @@ pub spec fn State.has_valid_lane(self) -> Bool {
     and (if @lane.stage is :waiting(waiting) {
       @weighings.row(waiting.weighing.number)?.weighing == waiting.weighing
     })
+    and (if @lane.stage is :leaving(visit) { @has_let_out(visit) })
     and every number: WeighingNumber {
       if 1 <= Int(number) <= @lane.weighing_count {
         @is_recorded(number)
@@ -242,6 +243,14 @@ pub spec fn State.has_valid_lane(self) -> Bool {
           and @outcomes.row(number) is none
       }
     }
+}
+
+// The latest weighing is that truck's, and its outcome is one that opens the barrier.
+spec fn State.has_let_out(self, visit: Visit) -> Bool {
+  latest = WeighingNumber(@lane.weighing_count)
+  @weighings.row(latest) is some(entry)
+    and entry.weighing.is_of(visit)
+    and @outcomes.row(latest) is some(:passed | :released | :waved)
 }
 
 // It's saved under its own number with its signals, and has an outcome once its truck has gone.
@@ -274,6 +283,21 @@ spec fn State.has_weighed_own_trucks_since(self, before: State) -> Bool {
         and @recordings.row(number) is some(recording)
         and recording.signals == visit.truck.cross()
     }
+  }
+}
+
+// No order has been given, and each truck that has gone was let out by one that stood, or passed.
+spec fn State.has_obeyed_since(self, before: State) -> Bool {
+  @lane.mode == before.lane.mode and every number: WeighingNumber {
+    (if @lane.stage.is_released(number) { before.lane.stage.is_released(number) })
+      and if before.outcomes.row(number) is none and @outcomes.row(number) is some(outcome) {
+        @lane.mode is not :closed and match outcome {
+          :passed => true
+          :released => before.lane.stage.is_released(number)
+          :waved => @lane.mode is :open
+          :reweighed | :diverted => false
+        }
+      }
   }
 }
 
