@@ -1,10 +1,11 @@
 // The lane, which holds one truck at a time. It drives up, crosses the strips, waits at the barrier
 // and leaves. Nothing here reads a clock, and time passes only in `Lane.step`.
 import server/store
+import ./accuracy
 import ./barrier { Barrier, Motion }
 import ./rejection { Rejection }
-import ./scale { hits_are_all_but_the_ends, measure, Scale }
-import ./sensors { has_standstill, Signal }
+import ./scale { measure, Scale }
+import ./sensors { Signal }
 import ./trucks { Declaration, Truck }
 import ./units { Name, Speed, TruckId, WeighingNumber }
 import ./verdicts { judge, Policy, Verdict }
@@ -225,6 +226,7 @@ pub fn Lane.reweigh(edit self, number: WeighingNumber) {
       and again.reweigh_of == number
       and again.truck.is_same_vehicle(waiting.visit.truck)
       and again.truck.script.is_empty()
+      and again.truck.speed <= 15
   } else {
     @stage == old @stage
   }
@@ -319,8 +321,8 @@ pub fn Lane.step(edit self, edit time_left: Duration, policy: Policy) -> Progres
       @countdown = @upcoming.last().map(next => next.at - signal.at)
       signals = @scale.hear(signal) else return :moved_on
 
-      proof a_valid_weight_is_the_trucks_own(visit.truck)
-      proof stopping_or_reversing_gets_no_weight(visit.truck)
+      proof accuracy.a_valid_weight_is_the_trucks_own(visit.truck)
+      proof accuracy.stopping_or_reversing_gets_no_weight(visit.truck)
       @weighing_count += 1
       weighing = weigh(WeighingNumber(@weighing_count), visit, signals, policy)
       @stage = :waiting(Waiting { visit, weighing })
@@ -363,28 +365,4 @@ fn weigh(number: WeighingNumber, visit: Visit, signals: [Signal], policy: Policy
     declaration: visit.truck.declaration,
     verdict: judge(measure(signals), visit.truck.declaration, policy),
   }
-}
-
-// The scale never sees a script, so this is what ties its refusal to what the truck really did.
-pub proof fn stopping_or_reversing_gets_no_weight(truck: Truck) {
-  claim if truck.stops_or_reverses() {
-    if measure(truck.cross()) returns reading { reading is :invalid(_, _) }
-  }
-}
-
-pub proof fn a_valid_weight_is_the_trucks_own(truck: Truck) {
-  claim if measure(truck.cross()) returns :valid(measured) {
-    measured.axles == truck.axles and measured.gross == truck.axles.sum()
-  }
-
-  if not has_standstill(truck.cross()) { hits_are_all_but_the_ends(truck.cross()) }
-}
-
-// A truck that keeps going forward is refused a weight only for its pace.
-pub proof fn keeping_on_is_no_fault(truck: Truck) {
-  require truck.stays_on_strips() and not truck.stops_or_reverses()
-
-  claim if measure(truck.cross()) returns :invalid(fault, _) { fault is :fast | :unsteady }
-
-  hits_are_all_but_the_ends(truck.cross())
 }

@@ -170,6 +170,29 @@ test "a truck that stops or reverses is given no weight" {
   })
 }
 
+// This is the limit that README.md gives under "Where the proofs stop", and not a rule to keep.
+test "slowing between two axles hides a tridem, until the truck is reweighed" {
+  with_server(() => {
+    truck = "TRUCK A tare=14000 cargo=26000 axles=6000,7000,9000,9000,9000 "
+      + "spacings=3600,5700,1310,1310 speed=5"
+    send_all([
+      "CLASS semi5 spacings=3000-4200,4500-8000,1000-2100,1000-2100 gross=40000 axle=11500 "
+        + "tandem=18000 tridem=24000",
+      "BARRIER closed",
+      "{truck} script=to:9800,speed:3,to:10610,speed:5",
+      "ADVANCE 60000",
+      "REWEIGH 1",
+      "ADVANCE 60000",
+    ])
+
+    weighings = send("POLL 0")
+    expect values_of("verdict", weighings) == ["pass", "hold"]
+    expect values_of("findings", weighings) == ["group:3"]
+    expect values_of("spacings", weighings) == ["3600,5700,1850,1310", "3600,5700,1310,1310"]
+    expect values_of("gross", weighings) == ["40000", "40000"]
+  })
+}
+
 test "weighings are polled in order, 100 at a time" {
   with_server(() => {
     send_all(["CLASS {rigid}", "{good_truck}\n".repeat(101) + "ADVANCE 3600000"])

@@ -1,7 +1,11 @@
 // Assembles the sensors' signals into vehicles, and measures each one. It never sees a script.
+part proofs/scale
+
 import server/store
-import ./sensors { has_standstill, is_one_vehicle, Signal, speed_over, Strip, strip_gap }
-import ./units { divide_to_nearest, Kilograms, Kmh }
+import ./sensors {
+  has_standstill, is_one_vehicle, is_steady, micros_to_travel, Signal, speed_over, Strip, strip_gap,
+}
+import ./units { divide_to_nearest, Kilograms, Kmh, max_axles, Spacing, Speed }
 
 const max_speed: Kmh = 15
 const max_speed_change_percent = 10
@@ -74,6 +78,15 @@ pub fn measure(signals: [Signal]) -> Reading {
   claim if result is :invalid(:stopped, _) { has_standstill(signals) }
   claim if result is :invalid(:reversed, _) { not is_all_forward(all_hits) }
 
+  // Its pace is at fault only if its axles' speeds differ, or are over 15 km/h.
+  claim if result is :invalid(:fast | :unsteady, _) {
+    not every i in 0..all_hits.size / 2 { speed_at(all_hits, i) == speed_at(all_hits, 0) <= 150 }
+  }
+
+  claim if result is :valid(measured) and is_within_a_day(all_hits) {
+    every i, length in measured.spacings { length == spacing_at(all_hits, i) }
+  }
+
   hits = hits_in(signals)
   axle_count = count_axles(hits)
   if not is_all_forward(hits) { return :invalid(:reversed, axle_count) }
@@ -98,6 +111,28 @@ spec fn is_axle(first: Hit, second: Hit, load: Int) -> Bool {
     and 0 <= 2 * load - first.load - second.load <= 1
 }
 
+// An axle's speed in tenths of a km/h, and the distance from it to the next, by their hits' times.
+spec fn speed_at(hits: [Hit], axle: Int) -> Int {
+  nearest(36_000 * strip_gap, time_of(hits, 2 * axle + 1) - time_of(hits, 2 * axle))
+}
+
+spec fn spacing_at(hits: [Hit], axle: Int) -> Int {
+  (a, b) = (time_of(hits, 2 * axle), time_of(hits, 2 * axle + 1))
+  (c, d) = (time_of(hits, 2 * axle + 2), time_of(hits, 2 * axle + 3))
+  nearest(strip_gap * (c - a + d - b), b - a + d - c)
+}
+
+// The arithmetic of times is exact over any such crossing.
+spec fn is_within_a_day(hits: [Hit]) -> Bool {
+  every i in 0..hits.size { 0 <= time_of(hits, i) - time_of(hits, 0) <= 24h.micros() }
+}
+
+spec fn time_of(hits: [Hit], i: Int) -> Int { hits.get(i)?.at.micros() else 0 }
+
+spec fn nearest(dividend: Int, divisor: Int) -> Int {
+  if divisor > 0 { (2 * dividend + divisor).floor_div(2 * divisor) } else { 0 }
+}
+
 fn hits_in(signals: [Signal]) -> List<Hit> {
   claim result.size == signals.count(signal => signal.event is :hit(_, _))
   claim every n, signal in signals {
@@ -109,19 +144,6 @@ fn hits_in(signals: [Signal]) -> List<Hit> {
   signals.filter_map(signal => {
     if signal.event is :hit(strip, load) { Hit { at: signal.at, strip, load } } else { none }
   })
-}
-
-pub proof fn hits_are_all_but_the_ends(signals: [Signal]) {
-  require is_one_vehicle(signals) and not has_standstill(signals)
-
-  spec hits = hits_in(signals)
-  claim hits.size == signals.size - 2
-  claim every i, hit in hits { signals[i + 1].event == :hit(hit.strip, hit.load) }
-
-  prove every n in 1..signals.size { hits_before(signals, n) == n - 1 }
-  prove every i in 0..hits.size {
-    hits_before(signals, i + 1) == i and signals[i + 1].event is :hit(_, _)
-  }
 }
 
 spec fn hits_before(signals: [Signal], n: Int) -> Int {

@@ -1,5 +1,5 @@
 // The lane's sensors, and what they report. This is all that the scale learns of a vehicle.
-import ./units { divide_to_nearest, Kilograms, Kmh }
+import ./units { divide_to_nearest, Kilograms, Kmh, Spacing, Speed }
 
 // From the first weighing strip to the second, in millimeters. It's less than any Spacing, so an
 // axle has crossed both before the next one arrives.
@@ -33,6 +33,21 @@ pub spec fn is_on_loop(signals: [Signal]) -> Bool {
   signals.size > 0
     and signals[0].event is :loop_occupied
     and every i in 1..signals.size { signals[i].event is :hit(_, _) | :standstill }
+}
+
+// Whether the hits, which follow the loop's first signal, are timed as they are when axles with
+// those spacings cross at one speed.
+pub spec fn is_steady(signals: [Signal], spacings: [Spacing], speed: Speed) -> Bool {
+  signals.size == 2 * spacings.size + 4 and every i in 0..=spacings.size {
+    (start, position) = (signals[1].at.micros(), spacings[..i].sum())
+    signals[2 * i + 1].at.micros() == start + micros_to_travel(position, speed)
+      and signals[2 * i + 2].at.micros() == start + micros_to_travel(position + strip_gap, speed)
+  }
+}
+
+// At 3.6 km/h, a millimeter takes a millisecond.
+pub spec fn micros_to_travel(millimeters: Int, speed: Speed) -> Int {
+  36_000 * millimeters / speed.units
 }
 
 pub fn travel_time(millimeters: Int, speed: Kmh) -> Duration {

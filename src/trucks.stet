@@ -1,6 +1,7 @@
 // A scripted vehicle, and the signals that it makes as it crosses the strips.
 import ./sensors {
-  Event, has_standstill, is_on_loop, is_one_vehicle, Signal, Strip, strip_gap, travel_time,
+  Event, has_standstill, is_on_loop, is_one_vehicle, is_steady, micros_to_travel, Signal, Strip,
+  strip_gap, travel_time,
 }
 import ./units { Kilograms, max_axles, Name, Spacing, Speed }
 
@@ -83,12 +84,15 @@ pub fn Truck.cross(self) -> List<Signal> {
   claim if @stops_or_reverses() { has_standstill(result) }
   claim if @stays_on_strips() and not @stops_or_reverses() { not has_standstill(result) }
   claim has_standstill(result) or @hits_each_strip_once(result)
+  claim if @script.is_empty() { is_steady(result, @spacings, @speed) }
 
   var drive = Drive { marks: @marks(), speed: @speed }
   spec marks = drive.marks
   drive.report(:loop_occupied)
   drive.move_to(0)
+  spec at_first_strip = drive
   for done, step in @script {
+    invariant if done == 0 { identical(drive, at_first_strip) }
     invariant drive.marks == marks and is_on_loop(drive.signals)
     invariant has_standstill(drive.signals) or drive.has_hit_each_mark_behind()
 
@@ -136,6 +140,8 @@ fn Truck.marks(self) -> List<Mark> {
       and result[2 * i].load == load
       and result[2 * i + 1].strip is :second
       and result[2 * i + 1].load == load
+      and result[2 * i].position == @spacings[..i].sum()
+      and result[2 * i + 1].position == @spacings[..i].sum() + strip_gap
   }
 
   var marks = List<Mark>()
@@ -181,17 +187,33 @@ fn Drive.stop(edit self, pause: Pause) {
 }
 
 fn Drive.move_to(edit self, target: Int) {
-  claim @position == target and @marks == old @marks
+  claim @position == target and @marks == old @marks and @speed == old @speed
+  claim (old @signals).is_prefix_of(@signals)
   claim if is_on_loop(old @signals) { is_on_loop(@signals) }
   claim if has_standstill(old @signals) { has_standstill(@signals) }
   claim if not old @is_reversing {
     if target < old @position { has_standstill(@signals) } else { not @is_reversing }
   }
 
+  // Going forward, it hits each mark on the way.
   claim if not old @is_reversing and target >= old @position {
     has_standstill(@signals) == has_standstill(old @signals)
       and if is_ascending(@marks) and (old self).has_hit_each_mark_behind() {
         @has_hit_each_mark_behind()
+      }
+  }
+
+  // Each is timed by its distance. The bounds only keep the times far from a Duration's limits.
+  claim if not old @is_reversing
+      and old @position <= target <= 1_000_000
+      and old @position >= -loop_reach
+      and 0s <= old @now <= 24h {
+    @now.micros() == old @now.micros() + micros_to_travel(target - old @position, @speed)
+      and if is_ascending(@marks) and (old self).has_hit_each_mark_behind() {
+        every i in old @signals.size..@signals.size {
+          @signals[i].at.micros()
+            == old @now.micros() + micros_to_travel(@marks[i - 1].position - old @position, @speed)
+        }
       }
   }
 
@@ -211,6 +233,8 @@ fn Drive.move_to(edit self, target: Int) {
     invariant @signals.size == earlier.size + done and earlier.is_prefix_of(@signals)
     invariant every i in earlier.size..@signals.size {
       @signals[i].event == :hit(crossed[i - earlier.size].strip, crossed[i - earlier.size].load)
+        and @signals[i].at
+          == @now + travel_time((crossed[i - earlier.size].position - @position).abs(), @speed)
     }
 
     at = @now + travel_time((mark.position - @position).abs(), @speed)
