@@ -405,6 +405,36 @@ test "the lane stands still while nothing can be saved" {
 
 // ## Failures
 
+// The proofs take it that the lane is read back as it was saved. These times find the first truck
+// approaching, on each strip, under a rising barrier and driving out, and then the barrier
+// lowering.
+test "a power failure at any stage changes nothing in the lane" {
+  ms = each(2_000, 5_000, 7_200, 11_200, 14_000, 17_000, 20_000)
+  with_server(() => {
+    send_all(["CLASS {rigid}", good_truck, "{good_truck} script=stop:1", "ADVANCE {ms}"])
+    status = send("STATUS")
+    power_loss()
+    start([])
+    expect send_as("later", "STATUS") == status
+
+    expect send_as("later", "ADVANCE {32_880 - ms}") == "OK"
+    expect values_of("lane", send_as("later", "STATUS")) == ["crossing"]
+    expect send_as("later", "ADVANCE 1") == "OK"
+    weighings = send_as("later", "POLL 0")
+    expect values_of("verdict", weighings) == ["pass", "invalid"]
+    expect values_of("outcome", weighings) == ["passed", "waiting"]
+    expect send_as("later", "SIGNALS 1") == """
+      OK 6
+      0 loop occupied
+      2000000 hit first 6000
+      2500000 hit second 6000
+      6000000 hit first 10000
+      6500000 hit second 10000
+      8500000 loop clear
+      """
+  })
+}
+
 // This runs many times, with a crash, a power loss or a bad disk at each write in turn.
 test "whatever fails, a weighing that was seen is kept, and no truck is lost or weighed twice" {
   with_server(() => {
