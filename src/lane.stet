@@ -321,8 +321,10 @@ pub fn Lane.step(edit self, edit time_left: Duration, policy: Policy) -> Progres
       @countdown = @upcoming.last().map(next => next.at - signal.at)
       signals = @scale.hear(signal) else return :moved_on
 
+      // The scale has now heard the whole crossing, so these apply to its reading.
       proof accuracy.a_valid_weight_is_the_trucks_own(visit.truck)
       proof accuracy.stopping_or_reversing_gets_no_weight(visit.truck)
+
       @weighing_count += 1
       weighing = weigh(WeighingNumber(@weighing_count), visit, signals, policy)
       @stage = :waiting(Waiting { visit, weighing })

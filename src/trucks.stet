@@ -146,7 +146,6 @@ fn Truck.marks(self) -> List<Mark> {
 
   var marks = List<Mark>()
   for index, load in @axles {
-    invariant is_ascending(marks) and marks.size == 2 * index
     invariant every mark in marks {
       0 <= mark.position <= @spacings[..max(index - 1, 0)].sum() + strip_gap
     }
@@ -231,11 +230,6 @@ fn Drive.move_to(edit self, target: Int) {
   spec earlier = @signals
   for done, mark in crossed {
     invariant @signals.size == earlier.size + done and earlier.is_prefix_of(@signals)
-    invariant every i in earlier.size..@signals.size {
-      @signals[i].event == :hit(crossed[i - earlier.size].strip, crossed[i - earlier.size].load)
-        and @signals[i].at
-          == @now + travel_time((crossed[i - earlier.size].position - @position).abs(), @speed)
-    }
 
     at = @now + travel_time((mark.position - @position).abs(), @speed)
     @signals.push(Signal { at, event: :hit(mark.strip, mark.load) })

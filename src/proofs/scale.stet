@@ -9,11 +9,6 @@ pub proof fn hits_are_all_but_the_ends(signals: [Signal]) {
   claim every i, hit in hits {
     signals[i + 1] == Signal { at: hit.at, event: :hit(hit.strip, hit.load) }
   }
-
-  prove every n in 1..signals.size { hits_before(signals, n) == n - 1 }
-  prove every i in 0..hits.size {
-    hits_before(signals, i + 1) == i and signals[i + 1].event is :hit(_, _)
-  }
 }
 
 pub proof fn steady_hits_are_measured_exactly(
@@ -34,7 +29,6 @@ pub proof fn steady_hits_are_measured_exactly(
   prove every i in 0..hits.size { 0 <= time_of(hits, i) - time_of(hits, 0) <= 24h.micros() } by {
     spec position = spacings[..i / 2].sum() + i % 2 * strip_gap
     prove time_of(hits, i) - time_of(hits, 0) == micros_to_travel(position, speed)
-    prove 0 <= micros_to_travel(position, speed) <= 36_000 * position
   }
 
   prove every i in 0..=spacings.size { speed_at(hits, i) == speed.units } by {
@@ -62,13 +56,12 @@ proof fn spacing_survives_rounding(position: Int, length: Spacing, speed: Speed)
   spec d = micros_to_travel(position + length + strip_gap, speed)
   claim nearest(strip_gap * (c - a + d - b), b - a + d - c) == length
 
-  // Each time is out by less than a microsecond, which moves the answer by under half a mm.
   spec apart = c - a + d - b
   spec transits = b - a + d - c
+
+  // Each time is out by less than a microsecond, which moves the answer by under half a mm.
   prove (apart * speed.units - 72_000 * length).abs() < 300
   prove (transits * speed.units - 36_000_000).abs() < 300
   prove (length * (transits * speed.units) - 36_000_000 * length).abs() <= 6_000_000
-  prove (1_000 * apart - (2 * length - 1) * transits) * speed.units > 0
-  prove ((2 * length + 1) * transits - 1_000 * apart) * speed.units > 0
   prove transits > 0 and (2 * length - 1) * transits < 1_000 * apart < (2 * length + 1) * transits
 }
