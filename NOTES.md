@@ -3,12 +3,14 @@
 ## Open questions
 SPEC.md is a brief. These are the choices that its owner is likeliest to want changed.
 
+- **Does it matter that spacing can be fooled?** The strips time a truck only while an axle is
+  between them. One that slows between two axles, and speeds up again without stopping, seems
+  longer than it is. Its weights are right, but it may be put in the wrong class or groups, so an
+  overloaded truck can pass (README.md has one). Rule 6 holds only for the spacings as measured.
+  To hold for the real ones, the lane would need a sensor that follows the speed all the way across.
 - **How should the scale see a short stop?** To two strips, a pause between axles looks just like a
   longer wheelbase. So that no stop gets through, the loop here also reports when what's on it
   stands still. A loop that only reports presence couldn't keep rule 3.
-- **Does it matter that spacing can be fooled?** The strips time a truck only while an axle is
-  between them. One that slows between two axles, and speeds up again without stopping, seems
-  longer than it is. Its weights are right, but it may be put in the wrong class or groups.
 - **Where is the loop?** It has to tell vehicles apart at the strips, and to protect them at the
   barrier. So it's one detector with a coil at each, and a truck waits between the two.
 - **Who may operate the barrier?** The spec names no roles. There's no sign-in, so the server listens

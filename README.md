@@ -88,26 +88,70 @@ or hyphens.
 
 ## What's proved
 
-- Each signal that the scale hears goes to exactly one vehicle. A valid weighing has one axle for
-  each pair of hits, which weighs their mean to the kg, and its gross weight is the sum of those.
-- A truck whose script stops or reverses makes signals that get no valid weight.
-- The barrier never lowers while the loop is occupied, and it's all the way up for as long as a
-  truck is under it.
-- A truck drives out only if its weighing passed, it was released after that weighing, or the
-  barrier is ordered open. None sets off while it's ordered closed.
-- A valid weighing passes exactly when it's within the tolerance of its declaration, and within the
-  gross, axle and group limits of the class that it was matched to.
+**Weights**
+- A weighing has the id, plate and declaration of the truck that crossed, and is worked out from that
+  truck's own signals: all of them, once each, and no others.
+- A valid weighing's axles are that truck's axles, in order, and its gross weight is their sum.
+- A truck whose script stops or reverses gets no valid weight. Any other is refused one only as
+  `fast` or `unsteady`.
+- A truck that crosses at up to 15 km/h with no script gets a valid weight and its exact spacings.
+  Every reweigh is such a crossing, by the same vehicle.
 
-Two rules are checked on every change, which isn't saved if it breaks one: every weighing is
-recorded, and no record is ever changed or removed.
+**Verdicts**
+- A valid weighing passes exactly when it's within the tolerance of its declaration, its *measured*
+  spacings fit a class, and it's within that class's gross, axle and group limits.
+- Each group is a whole run of axles that were measured at most 1,800 mm apart, and weighs their sum.
+- No vehicle can fit two saved classes. A well-formed class is refused only if one could, or if the
+  table is full.
 
-The rest is only tested. That includes the lane playing each of a truck's signals to the scale, the
-speeds and spacings, the axle count of an invalid weighing, matching a class, which axles form a
-group, the protocol, keeping time, and surviving a crash.
+**The barrier**
+- No time passes with the loop clear while a truck is on the strips or under the barrier. The
+  barrier never lowers while the loop is occupied, and it's all the way up while a truck is under it.
+- A truck drives out only if its own weighing passed, `RELEASE` named that weighing, or `BARRIER`
+  ordered it open. None sets off while it's ordered closed. Otherwise such a truck does set off, if
+  the lane is given the 3 s that the barrier takes.
+- A truck keeps its weighing for as long as it waits, and that's the one that was saved.
+
+**Records**
+- Weighings are numbered from 1 with no gaps. Each is saved with the truck's signals, and is the
+  verdict on them by the classes and the tolerance of that time.
+- A weighing has an outcome exactly when its truck is no longer waiting. It's `passed` only for a
+  pass, and any other outcome had the order that it names.
+- No change edits or removes a saved weighing, its signals or its outcome, or leaves a weighing
+  unrecorded. That's also checked on every change, which isn't saved if it fails.
+
+## Where the proofs stop
+
+- **A truck that changes speed can pass while it's over a limit.** The strips time it only while an
+  axle is between them, so its spacings can be wrong, and with them its class and groups. Its
+  weights stay right. For example, with
+
+      CLASS semi5 spacings=3000-4200,4500-8000,1000-2100,1000-2100 gross=40000 axle=11500 tandem=18000 tridem=24000
+      TRUCK A tare=14000 cargo=26000 axles=6000,7000,9000,9000,9000 spacings=3600,5700,1310,1310 speed=5
+
+  the truck is held for `group:3`. With `script=to:9800,speed:3,to:10610,speed:5`, a gap of 1,310 mm
+  is measured as 1,850, which splits the tridem, and it passes. A reweigh finds it out.
+- They begin at a parsed request, and end at the saved data. They don't cover the text of a reply.
+- They start from an empty data folder, and trust the store to give back what it was given. Few of
+  their facts are checked again when the data is read.
+- They're about changes that finish. One that panics saves nothing, but isn't ruled out.
+
+## What's only tested
+
+- The speed that's reported, the spacings of a truck that has a script, which `fault` a truck gets,
+  and the axle count of an invalid weighing.
+- Which `findings` a hold lists, the `class` that's named, and that the queue keeps its order and
+  loses no truck.
+- The protocol, callers who act at once, keeping time, and that a weighing which a caller has seen
+  survives a crash or a power failure.
+
+src/commands.tests plays random days, with changing classes and trucks of two to seven axles that
+stop, reverse and change speed. It compares every weighing with the model in src/model.tests.
 
 ## The code
 
 In src/, a truck (trucks.stet) makes signals (sensors.stet), which scale.stet measures, and
 verdicts.stet judges by classes.stet and groups.stet. lane.stet joins those to barrier.stet, and
 state.stet saves it all. None of them waits or reads a clock. talk.stet passes requests from
-protocol.stet to commands.stet and queries.stet, and realtime.stet moves the lane.
+protocol.stet to commands.stet and queries.stet, and realtime.stet moves the lane. accuracy.stet has the
+proofs that tie the scale's readings to the real truck.
