@@ -108,8 +108,8 @@ or hyphens.
 - No time passes with the loop clear while a truck is on the strips or under the barrier. The
   barrier never lowers while the loop is occupied, and it's all the way up while a truck is under it.
 - A truck drives out only if its own weighing passed, `RELEASE` named that weighing, or `BARRIER`
-  ordered it open. None sets off while it's ordered closed. Otherwise such a truck does set off, if
-  the lane is given the 3 s that the barrier takes.
+  ordered it open. None sets off while it's ordered closed. A truck that may go does set off, if
+  the lane is moved on by the 3 s that the barrier takes.
 - A truck keeps its weighing for as long as it waits, and that's the one that was saved.
 
 **Records**
@@ -153,5 +153,5 @@ stop, reverse and change speed. It compares every weighing with the model in src
 In src/, a truck (trucks.stet) makes signals (sensors.stet), which scale.stet measures, and
 verdicts.stet judges by classes.stet and groups.stet. lane.stet joins those to barrier.stet, and
 state.stet saves it all. None of them waits or reads a clock. talk.stet passes requests from
-protocol.stet to commands.stet and queries.stet, and realtime.stet moves the lane. accuracy.stet has the
-proofs that tie the scale's readings to the real truck.
+protocol.stet to commands.stet and queries.stet, and realtime.stet moves the lane. accuracy.stet
+has the proofs that tie the scale's readings to the real truck.
