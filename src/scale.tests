@@ -53,6 +53,22 @@ test "the speed may change by a tenth, and no more" {
   expect weigh(rigid([:move_to(2_250), :set_speed(10)], speed: 11.1)) == :invalid(:unsteady, 2)
 }
 
+// In these, the rear axle changes speed between the strips, so its own isn't a round figure.
+test "a rear axle that's 9.4% faster than the front one is steady enough" {
+  script: List<Step> = [:move_to(4_000), :set_speed(5.3), :move_to(4_200), :set_speed(5.4)]
+  expect weigh(rigid(script, speed: 4.9)) is :valid(_)
+}
+
+test "one that's 43% faster isn't, however slow they both are" {
+  script: List<Step> = [:move_to(4_000), :set_speed(0.2), :move_to(4_300), :set_speed(0.1)]
+  expect weigh(rigid(script, speed: 0.1)) == :invalid(:unsteady, 2)
+}
+
+test "one that crosses at 15.04 km/h is too fast" {
+  script: List<Step> = [:move_to(4_000), :set_speed(15.1), :move_to(4_200), :set_speed(15)]
+  expect weigh(rigid(script, speed: 15)) == :invalid(:fast, 2)
+}
+
 test "an axle weighs the mean of its two hits" {
   signals = [
     Signal { at: 1s, event: :hit(:first, 7_000) },
