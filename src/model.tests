@@ -129,18 +129,18 @@ fn Sent.time_at(self, position: Int) -> Int {
   changed * (36_000 / to) + (position - changed) * (36_000 / @speed)
 }
 
-// The speed of each axle between the strips, the mean speed, and the spacings that those suggest.
-data Timing { speeds: List<Int>, speed: Int, spacings: List<Int> }
+// Each axle's microseconds between the strips, the mean speed, and the spacings that those suggest.
+data Timing { transits: List<Int>, speed: Int, spacings: List<Int> }
 
 fn Sent.timing(self) -> Timing {
   if @driving is :steady {
-    return Timing { speeds: [@speed], speed: @speed, spacings: @spacings }
+    return Timing { transits: [500 * 36_000 / @speed], speed: @speed, spacings: @spacings }
   }
 
   times = @arrivals().map(position => (@time_at(position), @time_at(position + 500)))
   transits = times.map(((first, second)) => second - first)
   Timing {
-    speeds: transits.map(transit => nearest(500 * 36_000, transit)),
+    transits,
     speed: nearest(500 * 36_000 * transits.size, transits.sum()),
     spacings: List.filled_by(@spacings.size, i => {
       apart = times[i + 1].0 - times[i].0 + times[i + 1].1 - times[i].1
@@ -156,9 +156,10 @@ fn Sent.fault(self) -> Text? {
     return if recrosses { "reversed" } else { "stopped" }
   }
 
-  speeds = @timing().speeds
-  if speeds.any(speed => speed > 150) { return "fast" }
-  if speeds.any(a => speeds.any(b => 10 * a > 11 * b)) { "unsteady" } else { none }
+  // Each time may be out by 50 microseconds.
+  times = @timing().transits
+  if times.any(time => 150 * (time + 50) < 500 * 36_000) { return "fast" }
+  if times.any(a => times.any(b => 10 * (a - 50) > 11 * (b + 50))) { "unsteady" } else { none }
 }
 
 // ## Verdicts

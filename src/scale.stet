@@ -83,6 +83,25 @@ pub fn measure(signals: [Signal]) -> Reading {
     not every i in 0..all_hits.size / 2 { speed_at(all_hits, i) == speed_at(all_hits, 0) <= 150 }
   }
 
+  // A refusal for pace is deserved, whatever the clock's error. At 15 km/h, a transit takes 120 ms.
+  spec transits = range_list(0, all_hits.size / 2).map(i => transit_at(all_hits, i))
+  claim if result is :invalid(:fast, _) {
+    any time in transits { time + 50 < 120_000 }
+  }
+
+  claim if result is :invalid(:unsteady, _) {
+    any long in transits {
+      any short in transits { 10 * (long - 50) > 11 * (short + 50) }
+    }
+  }
+
+  // And a vehicle that deserves one gets no weight.
+  claim if result is :valid(_) {
+    every long in transits {
+      long + 50 >= 120_000 and every short in transits { 10 * (long - 50) <= 11 * (short + 50) }
+    }
+  }
+
   claim if result is :valid(measured) and is_within_a_day(all_hits) {
     every i, length in measured.spacings { length == spacing_at(all_hits, i) }
   }
@@ -109,6 +128,15 @@ spec fn is_axle(first: Hit, second: Hit, load: Int) -> Bool {
   first.strip is :first
     and second.strip is :second
     and 0 <= 2 * load - first.load - second.load <= 1
+}
+
+// How many microseconds an axle took from one strip to the other.
+spec fn transit_at(hits: [Hit], axle: Int) -> Int {
+  if hits.get(2 * axle) is some(first) and hits.get(2 * axle + 1) is some(second) {
+    (second.at - first.at).micros()
+  } else {
+    0
+  }
 }
 
 // An axle's speed in tenths of a km/h, and the distance from it to the next, by their hits' times.

@@ -69,6 +69,34 @@ test "one that crosses at 15.04 km/h is too fast" {
   expect weigh(rigid(script, speed: 15)) == :invalid(:fast, 2)
 }
 
+// Part of the rear axle's way between the strips. `change` is from the truck's first speed, in
+// tenths of a km/h.
+data Leg { length: Int, change: Int } where 1 <= length <= 200 and -16 <= change <= 16
+
+test "a truck's pace is judged by its axles' real speeds" (speed: Slow, legs: List<Leg>) {
+  var script: List<Step> = [:move_to(4_000)], position = 4_000, tenths = speed.units, rear = 0.0
+  for leg in legs.first_items(15) {
+    length = min(leg.length, 4_500 - position)
+    position += length
+    tenths = max(speed.units + leg.change, 1)
+    script.append([:set_speed(Kmh.units(tenths)), :move_to(position)])
+    rear += exact_micros(length, tenths)
+  }
+
+  rear += exact_micros(4_500 - position, tenths)
+  front = exact_micros(500, speed.units)
+  (short, long) = (min(front, rear), max(front, rear))
+
+  // The clock's error may excuse a truck that's over a limit by a hair, but never condemns one.
+  match weigh(rigid(script, speed)) {
+    :valid(_) => expect short + 100.0 >= 120_000.0 and long - 100.0 <= 1.1 * (short + 100.0)
+    :invalid(:fast, _) => expect short < 120_000.0
+    :invalid(fault, _) => expect fault == :unsteady and long > 1.1 * short
+  }
+}
+
+fn exact_micros(millimeters: Int, tenths: Int) -> F64 { 36_000.0 * F64(millimeters) / F64(tenths) }
+
 test "an axle weighs the mean of its two hits" {
   signals = [
     Signal { at: 1s, event: :hit(:first, 7_000) },
