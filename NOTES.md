@@ -34,6 +34,8 @@ SPEC.md is a brief. These are the choices that its owner is likeliest to want ch
 - A weighing is judged by the classes and the tolerance as they are when the truck clears the loop.
   To apply later changes to a waiting truck, reweigh it.
 - A truck that reverses without recrossing a strip is reported as `stopped`.
+- `fast` and `unsteady` go by each axle's time between the strips, which isn't rounded. The truck
+  gets the benefit of 50 microseconds on each, for the clock's error.
 - The strips have no noise, so both read an axle's scripted load.
 - One truck is in the lane at a time. It takes 5 s to reach the loop, the barrier takes 3 s to rise
   or lower, and the truck leaves at 10 km/h once it's fully up.

@@ -4,11 +4,15 @@ part proofs/scale
 import server/store
 import ./sensors {
   has_standstill, is_one_vehicle, is_steady, micros_to_travel, Signal, speed_over, Strip, strip_gap,
+  travel_time,
 }
 import ./units { divide_to_nearest, Kilograms, Kmh, max_axles, Spacing, Speed }
 
 const max_speed: Kmh = 15
 const max_speed_change_percent = 10
+
+// How far out an axle's time between the strips can be. Each step of a script can lose 1us.
+const clock_error = 50us
 
 // ## Telling vehicles apart
 
@@ -78,11 +82,6 @@ pub fn measure(signals: [Signal]) -> Reading {
   claim if result is :invalid(:stopped, _) { has_standstill(signals) }
   claim if result is :invalid(:reversed, _) { not is_all_forward(all_hits) }
 
-  // Its pace is at fault only if its axles' speeds differ, or are over 15 km/h.
-  claim if result is :invalid(:fast | :unsteady, _) {
-    not every i in 0..all_hits.size / 2 { speed_at(all_hits, i) == speed_at(all_hits, 0) <= 150 }
-  }
-
   // A refusal for pace is deserved, whatever the clock's error. At 15 km/h, a transit takes 120 ms.
   spec transits = range_list(0, all_hits.size / 2).map(i => transit_at(all_hits, i))
   claim if result is :invalid(:fast, _) {
@@ -139,11 +138,7 @@ spec fn transit_at(hits: [Hit], axle: Int) -> Int {
   }
 }
 
-// An axle's speed in tenths of a km/h, and the distance from it to the next, by their hits' times.
-spec fn speed_at(hits: [Hit], axle: Int) -> Int {
-  nearest(36_000 * strip_gap, time_of(hits, 2 * axle + 1) - time_of(hits, 2 * axle))
-}
-
+// The distance from an axle to the next, by their hits' times.
 spec fn spacing_at(hits: [Hit], axle: Int) -> Int {
   (a, b) = (time_of(hits, 2 * axle), time_of(hits, 2 * axle + 1))
   (c, d) = (time_of(hits, 2 * axle + 2), time_of(hits, 2 * axle + 3))
@@ -203,12 +198,13 @@ fn pair(first: Hit, second: Hit) -> Axle {
   Axle { arrived: first.at, transit: second.at - first.at, load }
 }
 
-// It compares rounded speeds, since a microsecond lost in timing could tip one over a limit.
+// The vehicle gets the benefit of the clock's error, so that one that's just at a limit is allowed.
 fn pace_fault(axles: [Axle]) -> Fault? {
-  speeds = axles.map(axle => speed_over(strip_gap, axle.transit))
-  (slowest, fastest) = (try speeds.min(), try speeds.max())
-  if fastest > max_speed { return :fast }
-  if fastest * 100 > slowest * (100 + max_speed_change_percent) { :unsteady } else { none }
+  transits = axles.map(axle => axle.transit.micros())
+  shortest = (try transits.min()) + clock_error.micros()
+  longest = (try transits.max()) - clock_error.micros()
+  if shortest < travel_time(strip_gap, max_speed).micros() { return :fast }
+  if longest * 100 > shortest * (100 + max_speed_change_percent) { :unsteady } else { none }
 }
 
 // The time from one axle to the next is to their spacing as their transit time is to the strips'

@@ -53,6 +53,11 @@ test "the speed may change by a tenth, and no more" {
   expect weigh(rigid([:move_to(2_250), :set_speed(10)], speed: 11.1)) == :invalid(:unsteady, 2)
 }
 
+test "the time that the longest script loses doesn't tip a truck over that tenth" {
+  steps = List.filled_by(30, i => Step.move_to(4_007 + 7 * i))
+  expect weigh(rigid([:move_to(2_250), :set_speed(11)] + steps, speed: 10)) is :valid(_)
+}
+
 // In these, the rear axle changes speed between the strips, so its own isn't a round figure.
 test "a rear axle that's 9.4% faster than the front one is steady enough" {
   script: List<Step> = [:move_to(4_000), :set_speed(5.3), :move_to(4_200), :set_speed(5.4)]

@@ -21,7 +21,7 @@ pub proof fn steady_hits_are_measured_exactly(
 
   spec hits = hits_in(signals)
   claim is_within_a_day(hits)
-  claim every i in 0..=spacings.size { speed_at(hits, i) == speed.units }
+  claim every i in 0..=spacings.size { is_transit_at(speed, transit_at(hits, i)) }
   claim every i, length in spacings { spacing_at(hits, i) == length }
 
   hits_are_all_but_the_ends(signals)
@@ -31,8 +31,8 @@ pub proof fn steady_hits_are_measured_exactly(
     prove time_of(hits, i) - time_of(hits, 0) == micros_to_travel(position, speed)
   }
 
-  prove every i in 0..=spacings.size { speed_at(hits, i) == speed.units } by {
-    speed_survives_rounding(spacings[..i].sum(), speed)
+  prove every i in 0..=spacings.size { is_transit_at(speed, transit_at(hits, i)) } by {
+    transit_survives_rounding(spacings[..i].sum(), speed)
   }
 
   prove every i, length in spacings { spacing_at(hits, i) == length } by {
@@ -40,11 +40,16 @@ pub proof fn steady_hits_are_measured_exactly(
   }
 }
 
-proof fn speed_survives_rounding(position: Int, speed: Speed) {
+// Whether that's the time between the strips at a speed of up to 15 km/h, to the microsecond.
+spec fn is_transit_at(speed: Speed, micros: Int) -> Bool {
+  micros >= 120_000 and 0 <= micros - micros_to_travel(strip_gap, speed) <= 1
+}
+
+proof fn transit_survives_rounding(position: Int, speed: Speed) {
   require position >= 0 and speed <= 15
 
   spec transit = micros_to_travel(position + strip_gap, speed) - micros_to_travel(position, speed)
-  claim nearest(36_000 * strip_gap, transit) == speed.units
+  claim is_transit_at(speed, transit)
 }
 
 proof fn spacing_survives_rounding(position: Int, length: Spacing, speed: Speed) {
