@@ -403,6 +403,18 @@ test "the lane stands still while nothing can be saved" {
   })
 }
 
+test "the lane doesn't make up for the time that a save was stuck" {
+  in_real_time(() => {
+    send_all(["CLASS {rigid}", good_truck])
+    wait(9s)
+    set_disk_fault(:slow(30s))
+    wait(200ms)
+    set_disk_fault(:ok)
+    wait(31s)
+    expect status_of("lane") == "crossing"
+  })
+}
+
 // ## Failures
 
 // The proofs take it that the lane is read back as it was saved. These times find the first truck
