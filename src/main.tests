@@ -415,6 +415,28 @@ test "the lane doesn't make up for the time that a save was stuck" {
   })
 }
 
+// The truck needs 13.5 s to be weighed, and a holdup may count for up to a second of that. The rest
+// of the margin is for ticks and replies, which take 100 ms each.
+test "however the saves are held up, a truck needs the same time when they aren't" {
+  (before, holdup, is_stuck) = (each(1s, 6s, 11s), each(3s, 20s, 2m), each(true, false))
+  in_real_time(() => {
+    send_all([good_truck])
+    wait(before)
+    set_disk_fault(if is_stuck { :slow(holdup) } else { :full })
+    wait(holdup - 100ms)
+    set_disk_fault(:ok)
+
+    // After a full disk, the store takes a while to try again.
+    var tries = 0
+    while send_as("writer {tries}", "TOLERANCE 1") != "OK" { tries += 1 }
+
+    wait(12s - before)
+    expect status_of("lane") == "crossing"
+    wait(2s)
+    expect status_of("lane") == "waiting"
+  })
+}
+
 // ## Failures
 
 // The proofs take it that the lane is read back as it was saved. These times find the first truck
