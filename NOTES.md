@@ -43,6 +43,7 @@ SPEC.md is a brief. These are the choices that its owner is likeliest to want ch
   passed can be reweighed or diverted too, until it sets off.
 - If the loop becomes occupied while the barrier is lowering, it goes back up. That lets nobody out.
 - The lane stands still while the server is down or can't save, and then carries on where it was.
+  It makes up at most 1 s of a holdup, so it runs slow on a disk that takes longer for each save.
 - `ADVANCE` also works in real time. A weighing's `time` is always the machine's, when it was saved.
 - Sending `TRUCK` again queues another truck, since plates needn't be unique.
 - A connection is closed after 10 minutes of silence.

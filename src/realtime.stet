@@ -6,12 +6,16 @@ import ./state { database }
 // This only sets how fresh a caller's view is. Signals are timed to the microsecond regardless.
 const tick = 100ms
 
+// A later tick means that a save or the process was stuck. Nobody could give an order then, so the
+// lane doesn't make that time up.
+const longest_tick = 1s
+
 // Runs until it's canceled. While nothing can be saved, the lane stands still.
 pub fn keep_time() {
   var last_tick = Clock.monotonic(), is_stalled = false
   while tasks.sleep(tick) is :woke {
     now = Clock.monotonic()
-    elapsed = now - replace(edit last_tick, now)
+    elapsed = min(now - replace(edit last_tick, now), longest_tick)
     if database.state().lane.is_at_rest() { continue }
 
     advance(elapsed) catch e {
