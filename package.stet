@@ -5,4 +5,5 @@ limits src/main.stet
   may listen on 127.0.0.1:$--port
   may read $BACKUP_SENT
   may edit $--data, data
-  nobody may use saved_state.Tx.skip_proof
+  nobody may use saved_state.Tx.skip_proof, saved_state.Database.write
+  only src/commands may use saved_state.Database.change

@@ -1,10 +1,16 @@
 // The requests that write. Each edits a draft of the State, which is dropped if it's rejected.
+import server/rules
 import ./protocol { Command }
-import ./state { State }
+import ./state { database, State }
 import ./units { WeighingNumber }
 
-// Returns the reply.
-pub fn run(edit state: State, command: Command, now: Moment) -> Text {
+// Returns the reply, once the change is on disk. package.stet keeps other modules from making a
+// change, so the claims on `run` cover them all.
+pub fn apply(command: Command) -> Text {
+  database.change(rules.no_caller(), (state, tx) => run(edit state, command, tx.now))
+}
+
+fn run(edit state: State, command: Command, now: Moment) -> Text {
   claim if succeeds { state.follows_from(old state) }
 
   // The barrier's orders are the ones that callers gave.

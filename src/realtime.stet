@@ -1,6 +1,6 @@
 // Moves the lane along with the machine's clock.
 import tasks
-import server/rules
+import ./commands
 import ./state { database }
 
 // This only sets how fresh a caller's view is. Signals are timed to the microsecond regardless.
@@ -18,7 +18,7 @@ pub fn keep_time() {
     elapsed = min(now - replace(edit last_tick, now), longest_tick)
     if database.state().lane.is_at_rest() { continue }
 
-    advance(elapsed) catch e {
+    _ = tasks.isolated(() => commands.apply(:advance(elapsed))) catch e {
       if not is_stalled and not tasks.is_canceled() { Log.line("the lane has stalled: {e}") }
       is_stalled = true
       continue
@@ -27,10 +27,4 @@ pub fn keep_time() {
     if is_stalled { Log.line("the lane is moving again") }
     is_stalled = false
   }
-}
-
-fn advance(time: Duration) {
-  tasks.isolated(
-    () => database.change(rules.no_caller(), (state, tx) => state.advance(time, tx.now))
-  )
 }

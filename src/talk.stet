@@ -3,7 +3,6 @@
 import error
 import net
 import server/listener
-import server/rules
 import server/store
 import ./commands
 import ./protocol
@@ -42,8 +41,7 @@ pub fn handle_connection(edit connection: listener.Connection) {
 fn respond(line: [u8]) -> Text {
   match protocol.parse(line) {
     :query(query) => store.read_state(database.state(), state => queries.run(state, query))
-    :command(command) =>
-      database.change(rules.no_caller(), (state, tx) => commands.run(edit state, command, tx.now))
+    :command(command) => commands.apply(command)
   }
 }
 
