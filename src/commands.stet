@@ -2,7 +2,7 @@
 import server/rules
 import ./protocol { Command }
 import ./state { database, State }
-import ./units { WeighingNumber }
+import ./units { Name, WeighingNumber }
 
 // Returns the reply, once the change is on disk. package.stet keeps other modules from making a
 // change, so the claims on `run` cover them all.
@@ -12,6 +12,25 @@ pub fn apply(command: Command) -> Text {
 
 fn run(edit state: State, command: Command, now: Moment) -> Text {
   claim if succeeds { state.follows_from(old state) }
+
+  // Trucks are judged by the classes and the tolerance that callers gave.
+  claim if succeeds {
+    state.tolerance == if command is :set_tolerance(weight) { weight } else { old state.tolerance }
+  }
+
+  claim if succeeds {
+    every name: Name {
+      state.class(name) == match command {
+        :put_class(class) if class.name == name => some(class)
+        :remove_class(removed) if removed == name => none
+        else => (old state).class(name)
+      }
+    }
+  }
+
+  claim if succeeds and (old state).has_valid_lane() {
+    state.has_judged_since(old state, state.policy())
+  }
 
   // The barrier's orders are the ones that callers gave.
   claim if succeeds {

@@ -64,7 +64,9 @@ pub State is saved_state.Stored {
 // They're in the order of their names.
 pub fn State.all_classes(self) -> List<Class> { @classes.all().values() }
 
-fn State.policy(self) -> Policy {
+pub spec fn State.class(self, name: Name) -> Class? { @classes.row(name) }
+
+pub fn State.policy(self) -> Policy {
   claim result.tolerance == @tolerance
   claim every class in result.classes {
     any name: Name { @classes.row(name) == class }
@@ -264,7 +266,7 @@ spec fn State.is_recorded(self, number: WeighingNumber) -> Bool {
 }
 
 // Each new weighing is the verdict on the signals that are saved with it.
-spec fn State.has_judged_since(self, before: State, policy: Policy) -> Bool {
+pub spec fn State.has_judged_since(self, before: State, policy: Policy) -> Bool {
   every number: WeighingNumber {
     if before.weighings.row(number) is none and @weighings.row(number) is some(entry) {
       @recordings.row(number) is some(recording)
