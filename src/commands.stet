@@ -2,7 +2,7 @@
 import server/rules
 import ./protocol { Command }
 import ./state { database, State }
-import ./units { Name, WeighingNumber }
+import ./units { Name, TruckId, WeighingNumber }
 
 // Returns the reply, once the change is on disk. package.stet keeps other modules from making a
 // change, so the claims on `run` cover them all.
@@ -30,6 +30,19 @@ fn run(edit state: State, command: Command, now: Moment) -> Text {
 
   claim if succeeds and (old state).has_valid_lane() {
     state.has_judged_since(old state, state.policy())
+  }
+
+  // A truck is the one that a caller sent, and stays as it is unless it's ordered round again.
+  claim if succeeds and (old state).has_valid_lane() {
+    every id: TruckId {
+      if state.visit(id) is some(visit) {
+        match (old state).visit(id) {
+          none => command == :enqueue(visit.truck) and visit.reweigh_of is none
+          some(before) =>
+            visit == before or (command is :reweigh(number) and visit.is_reweigh_of(before, number))
+        }
+      }
+    }
   }
 
   // The barrier's orders are the ones that callers gave.

@@ -16,6 +16,15 @@ const reweigh_speed: Speed = 5
 
 pub data Visit { id: TruckId, truck: Truck, reweigh_of: WeighingNumber? = none }
 
+// Whether it's the same vehicle, sent round after that weighing to cross slowly and steadily.
+pub spec fn Visit.is_reweigh_of(self, earlier: Visit, number: WeighingNumber) -> Bool {
+  @id == earlier.id
+    and @reweigh_of == number
+    and @truck.is_same_vehicle(earlier.truck)
+    and @truck.script.is_empty()
+    and @truck.speed <= 15
+}
+
 pub data Weighing {
   number: WeighingNumber,
   truck: TruckId,
@@ -222,11 +231,7 @@ pub fn Lane.reweigh(edit self, number: WeighingNumber) {
     old @stage is :waiting(waiting)
       and waiting.weighing.number == number
       and @stage is :approaching(again)
-      and again.id == waiting.visit.id
-      and again.reweigh_of == number
-      and again.truck.is_same_vehicle(waiting.visit.truck)
-      and again.truck.script.is_empty()
-      and again.truck.speed <= 15
+      and again.is_reweigh_of(waiting.visit, number)
   } else {
     @stage == old @stage
   }

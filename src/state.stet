@@ -121,7 +121,9 @@ pub fn State.enqueue(edit self, truck: Truck) -> TruckId {
 pub fn State.advance(edit self, time: Duration, now: Moment) {
   claim @follows_from(old self) and @has_obeyed_since(old self)
   claim if (old self).has_valid_lane() {
-    @has_judged_since(old self, @policy()) and @has_weighed_own_trucks_since(old self)
+    @has_judged_since(old self, @policy())
+      and @has_weighed_own_trucks_since(old self)
+      and @has_no_new_truck_since(old self)
   }
 
   policy = @policy()
@@ -174,6 +176,12 @@ fn State.admit_next(edit self) {
 // ## An operator's orders
 
 pub fn State.reweigh(edit self, number: WeighingNumber) {
+  claim if succeeds {
+    old @lane.stage is :waiting(waiting)
+      and @lane.stage is :approaching(again)
+      and again.is_reweigh_of(waiting.visit, number)
+  }
+
   @lane.reweigh(number)
   @outcomes.insert(number, :reweighed)
 }
@@ -308,7 +316,7 @@ spec fn State.has_no_new_truck_since(self, before: State) -> Bool {
 }
 
 // The truck that has that id, if it's in the lane or the queue.
-spec fn State.visit(self, id: TruckId) -> Visit? {
+pub spec fn State.visit(self, id: TruckId) -> Visit? {
   if @lane.stage.visit() is some(visit) and visit.id == id { return visit }
   if @queue.row(id) is some(truck) { Visit { id, truck } } else { none }
 }
