@@ -74,6 +74,18 @@ fn run(edit state: State, command: Command, now: Moment) -> Text {
     }
   }
 
+  // An order that's accepted is carried out, and a truck that may go does go.
+  claim if succeeds and (old state).has_valid_lane() {
+    match command {
+      :reweigh(number) => state.outcomes.row(number) == :reweighed
+      :divert(number) => state.outcomes.row(number) == :diverted
+      :release(number) => state.lane.stage.is_released(number)
+        or state.outcomes.row(number) is some(:passed | :released | :waved)
+      :advance(time) => state.has_let_go_since(old state, time)
+      else => true
+    }
+  }
+
   var reply = "OK"
   match command {
     :put_class(class) => state.put_class(class)

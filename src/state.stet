@@ -126,6 +126,8 @@ pub fn State.advance(edit self, time: Duration, now: Moment) {
       and @has_no_new_truck_since(old self)
   }
 
+  claim @has_let_go_since(old self, time)
+
   policy = @policy()
   var time_left = time
   spec start = self
@@ -136,6 +138,8 @@ pub fn State.advance(edit self, time: Duration, now: Moment) {
         and @has_weighed_own_trucks_since(start)
         and @has_no_new_truck_since(start)
     }
+
+    invariant (time_left == time and identical(@lane, start.lane)) or @has_let_go_since(start, time)
 
     if @lane.stage is :empty { @admit_next() }
     if not @step(edit time_left, policy, now) { return }
@@ -150,6 +154,8 @@ fn State.step(edit self, edit time_left: Duration, policy: Policy, now: Moment) 
       and @has_weighed_own_trucks_since(old self)
       and @has_no_new_truck_since(old self)
   }
+
+  claim @has_let_go_since(old self, old time_left)
 
   match @lane.step(edit time_left, policy) {
     :out_of_time => return false
@@ -309,6 +315,16 @@ spec fn State.has_obeyed_since(self, before: State) -> Bool {
         }
       }
   }
+}
+
+// A truck that was waiting has driven out or is still there. If it was free to go, and the barrier
+// has had time to rise, it has gone.
+pub spec fn State.has_let_go_since(self, before: State, time: Duration) -> Bool {
+  :waiting(waiting) = before.lane.stage else return true
+  is_free = before.lane.mode is not :closed
+    and (waiting.weighing.verdict.is_pass() or waiting.is_released or before.lane.mode is :open)
+  @outcomes.row(waiting.weighing.number) is some(:passed | :released | :waved)
+    or (@lane.stage == before.lane.stage and not (is_free and time >= 3s))
 }
 
 spec fn State.has_no_new_truck_since(self, before: State) -> Bool {
