@@ -13,7 +13,12 @@ pub Barrier is store.Row
 
 pub fn Barrier.new() -> Barrier { Barrier {} }
 
-pub fn Barrier.is_up(self) -> Bool { @lift == swing_time }
+pub fn Barrier.is_up(self) -> Bool {
+  // The lane's claims go by this, so it has to mean all the way.
+  claim result == (@lift == 3s)
+
+  @lift == swing_time
+}
 
 pub fn Barrier.time_to_open(self) -> Duration { swing_time - @lift }
 
