@@ -4,10 +4,15 @@
 SPEC.md is a brief. These are the choices that its owner is likeliest to want changed.
 
 - **Does it matter that spacing can be fooled?** The strips time a truck only while an axle is
-  between them. One that slows between two axles, and speeds up again without stopping, seems
-  longer than it is. Its weights are right, but it may be put in the wrong class or groups, so an
-  overloaded truck can pass (README.md has one). Rule 6 holds only for the spacings as measured.
-  To hold for the real ones, the lane would need a sensor that follows the speed all the way across.
+  between them. One that slows between two axles seems longer than it is, and one that speeds up
+  seems shorter. Its weights are right, but it may be put in the wrong class or groups, so an
+  overloaded truck can pass (README.md has one). Its signals can be just those of a lawful truck, so
+  no software could tell them apart. Rule 6 holds only for the spacings as measured. The choices are:
+  - Leave it so, and reweigh a truck that's in doubt. That's what was built.
+  - Give no class a range that spans 1,800 mm. A truck with a split group then falls out of its
+    class and is held, unless it fits another. This needs no change to the program.
+  - Add a sensor that follows the speed all the way across. Only that makes rule 6 hold for the
+    real spacings, and the spec doesn't have one.
 - **How should the scale see a short stop?** To two strips, a pause between axles looks just like a
   longer wheelbase. So that no stop gets through, the loop here also reports when what's on it
   stands still. A loop that only reports presence couldn't keep rule 3.
@@ -41,6 +46,9 @@ SPEC.md is a brief. These are the choices that its owner is likeliest to want ch
   or lower, and the truck leaves at 10 km/h once it's fully up.
 - A reweighed truck goes ahead of the queue, and crosses at 5 km/h without its script. A truck that
   passed can be reweighed or diverted too, until it sets off.
+- A release stands until its truck has gone or is reweighed. `BARRIER closed` only delays it.
+- Orders are only for a truck that's waiting. One whose script takes hours holds the lane for that
+  long, unless a caller sends `ADVANCE`.
 - If the loop becomes occupied while the barrier is lowering, it goes back up. That lets nobody out.
 - The lane stands still while the server is down or can't save, and then carries on where it was.
   It makes up at most 1 s of a holdup, so it runs slow on a disk that takes longer for each save.
