@@ -66,8 +66,8 @@ does the queue behind it.
 - `pass`.
 - `hold`, with `findings`: `unclassified`, `misdeclared`, or a limit that it's over, which is
   `gross`, `axle:N` or `group:N`, counting from the front. `groups` gives each one's axles and load.
-- `invalid`, with no weights, and a `fault`: `stopped`, `reversed`, `fast` (over 15 km/h) or
-  `unsteady` (one axle crossed over 10% faster than another).
+- `invalid`, with no weights, and a `fault`: `stopped`, `reversed`, `fast` (an axle crossed the
+  strips at over 15 km/h) or `unsteady` (one crossed over 10% faster than another).
 
 Its `outcome` is `waiting` until the truck has gone, and then `passed`, `released`, `waved` (through
 an open barrier), `reweighed` or `diverted`.
@@ -89,15 +89,20 @@ or hyphens.
 ## What's proved
 
 **Weights**
+- Each truck in the queue or the lane is as `TRUCK` gave it, or is the reweigh of such a truck.
 - A weighing has the id, plate and declaration of the truck that crossed, and is worked out from that
   truck's own signals: all of them, once each, and no others.
 - A valid weighing's axles are that truck's axles, in order, and its gross weight is their sum.
-- A truck whose script stops or reverses gets no valid weight. Any other is refused one only as
-  `fast` or `unsteady`.
+- A truck whose script stops or reverses gets no valid weight. Any other whose script stays on the
+  strips is refused one only as `fast` or `unsteady`. That `TRUCK` takes no script which leaves them
+  is only tested.
+- A truck is `fast` or `unsteady` only if its axles' times between the strips show that, with 50
+  microseconds allowed on each. One whose times show either gets no valid weight.
 - A truck that crosses at up to 15 km/h with no script gets a valid weight and its exact spacings.
   Every reweigh is such a crossing, by the same vehicle.
 
 **Verdicts**
+- The classes and the tolerance are just the ones that `CLASS`, `UNCLASS` and `TOLERANCE` left.
 - A valid weighing passes exactly when it's within the tolerance of its declaration, its *measured*
   spacings fit a class, and it's within that class's gross, axle and group limits.
 - Each group is a whole run of axles that were measured at most 1,800 mm apart, and weighs their sum.
@@ -108,8 +113,9 @@ or hyphens.
 - No time passes with the loop clear while a truck is on the strips or under the barrier. The
   barrier never lowers while the loop is occupied, and it's all the way up while a truck is under it.
 - A truck drives out only if its own weighing passed, `RELEASE` named that weighing, or `BARRIER`
-  ordered it open. None sets off while it's ordered closed. A truck that may go does set off, if
-  the lane is moved on by the 3 s that the barrier takes.
+  ordered it open. None sets off while it's ordered closed. A waiting truck that may go does set
+  off in any `ADVANCE` of at least the 3 s that the barrier takes.
+- A `RELEASE`, `REWEIGH` or `DIVERT` that's accepted is carried out on the weighing that it names.
 - A truck keeps its weighing for as long as it waits, and that's the one that was saved.
 
 **Records**
@@ -132,15 +138,19 @@ or hyphens.
   the truck is held for `group:3`. With `script=to:9800,speed:3,to:10610,speed:5`, a gap of 1,310 mm
   is measured as 1,850, which splits the tridem, and it passes. A reweigh finds it out.
   It needn't be deliberate: slowing once from 10 to 9.1 km/h can turn 1,790 mm into 1,851.
-- They begin at a parsed request, and end at the saved data. They don't cover the text of a reply.
+- They begin at a parsed request, or a tick of the clock, and end at the saved data. They don't cover
+  the text of a reply.
 - They start from an empty data folder, and trust the store to give back what it was given. Few of
   their facts are checked again when the data is read.
 - They're about changes that finish. One that panics saves nothing, but isn't ruled out.
 
 ## What's only tested
 
-- The speed that's reported, the spacings of a truck that has a script, which `fault` a truck gets,
-  and the axle count of an invalid weighing.
+- The speed that's reported, the times and spacings of a truck that has a script, whether a truck is
+  called `stopped` or `reversed`, which `fault` it gets if several apply, and the axle count of an
+  invalid weighing.
+- That the barrier comes down again after a truck, and that short steps of time add up, as the
+  clock's ticks have to.
 - Which `findings` a hold lists, the `class` that's named, and that the queue keeps its order and
   loses no truck.
 - The protocol, callers who act at once, keeping time, and that a weighing which a caller has seen
@@ -154,5 +164,5 @@ stop, reverse and change speed. It compares every weighing with the model in src
 In src/, a truck (trucks.stet) makes signals (sensors.stet), which scale.stet measures, and
 verdicts.stet judges by classes.stet and groups.stet. lane.stet joins those to barrier.stet, and
 state.stet saves it all. None of them waits or reads a clock. talk.stet passes requests from
-protocol.stet to commands.stet and queries.stet, and realtime.stet moves the lane. accuracy.stet
-has the proofs that tie the scale's readings to the real truck.
+protocol.stet to commands.stet and queries.stet, and realtime.stet moves the lane. Every change goes
+through commands.stet. accuracy.stet has the proofs that tie the scale's readings to the real truck.
