@@ -38,6 +38,5 @@ pub proof fn a_slow_truck_with_no_script_is_measured_exactly(truck: Truck) {
 
   keeping_on_is_no_fault(truck)
   a_valid_weight_is_the_trucks_own(truck)
-  hits_are_all_but_the_ends(truck.cross())
   steady_hits_are_measured_exactly(truck.cross(), truck.spacings, truck.speed)
 }

@@ -326,8 +326,10 @@ pub fn Lane.step(edit self, edit time_left: Duration, policy: Policy) -> Progres
       @countdown = @upcoming.last().map(next => next.at - signal.at)
       signals = @scale.hear(signal) else return :moved_on
 
-      // The scale has now heard the whole crossing, so these apply to its reading.
+      // The scale has now heard the whole crossing, so any weights are the truck's own.
       proof accuracy.a_valid_weight_is_the_trucks_own(visit.truck)
+
+      // And it has none if it stopped or reversed.
       proof accuracy.stopping_or_reversing_gets_no_weight(visit.truck)
 
       @weighing_count += 1
