@@ -138,8 +138,8 @@ or hyphens.
   the truck is held for `group:3`. With `script=to:9800,speed:3,to:10610,speed:5`, a gap of 1,310 mm
   is measured as 1,850, which splits the tridem, and it passes. A reweigh finds it out.
   It needn't be deliberate: slowing once from 10 to 9.1 km/h can turn 1,790 mm into 1,851.
-- They begin at a parsed request, or a tick of the clock, and end at the saved data. They don't cover
-  the text of a reply.
+- They begin at a parsed request, or a tick of the clock, and end at the saved data. They don't
+  cover the text of a reply.
 - They start from an empty data folder, and trust the store to give back what it was given. Few of
   their facts are checked again when the data is read.
 - They're about changes that finish. One that panics saves nothing, but isn't ruled out.

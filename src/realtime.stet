@@ -6,8 +6,8 @@ import ./state { database }
 // This only sets how fresh a caller's view is. Signals are timed to the microsecond regardless.
 const tick = 100ms
 
-// A later tick means that a save or the process was stuck. Nobody could give an order then, so the
-// lane doesn't make that time up.
+// A tick that takes longer than this means that a save or the process was stuck. Nobody could give
+// an order then, so the lane doesn't make that time up.
 const longest_tick = 1s
 
 // Runs until it's canceled. While nothing can be saved, the lane stands still.
