@@ -6,6 +6,9 @@ and works out the truck's speed, axle spacing and weights from those alone. The 
 if the truck is within its class's limits and weighs what it declared.
 
     queue ──► [ loop: strip 1, strip 2 ] ──► waiting bay ──► [ loop: barrier ] ──► out
+                                                   │
+                                                   ▼
+                                                 yard
 
 ## Running it
 
@@ -53,8 +56,9 @@ followed by n lines. Weights are in kg, lengths in mm, speeds in km/h and times 
 | `WEIGHING n`, `POLL n` | Shows weighing n, or lists up to 100 that came after it |
 | `SIGNALS n` | Lists what the sensors reported for weighing n, in microseconds since the truck reached the loop |
 | `REWEIGH n` | Sends the truck that's waiting after weighing n round to cross again |
-| `RELEASE n`, `DIVERT n` | Opens the barrier for that truck, or sends it off to inspection |
+| `RELEASE n`, `DIVERT n` | Opens the barrier for that truck, or parks it in the yard |
 | `BARRIER auto`, `open`, `closed` | Opens for one truck at a time, for all, or for none. It lowers only once the loop is clear |
+| `YARD` | Lists the parked trucks, by the weighing after which each was parked |
 
 **A script** begins as the front axle reaches the first strip. `to:MM` drives until that axle is so
 far past the strip, in reverse if need be. `stop:MS` stands still, and `speed:KMH` changes speed.
@@ -78,7 +82,7 @@ an open barrier), `reweighed` or `diverted`.
 | `missing` | There's no such class or weighing |
 | `overlap NAME` | A vehicle could fit both this class and that one |
 | `gone`, `closed` | That weighing's truck is no longer waiting, or it can't be released while the barrier is ordered closed |
-| `full` | There are already 200 classes, or 1,000 queued trucks |
+| `full` | There are already 200 classes, 1,000 queued trucks or 100 parked ones |
 | `unknown`, `long`, `busy` | It isn't a command, it's too long, or there are too many connections. The connection is closed |
 | `down` | The data couldn't be saved or read, and the connection is closed. As when there's no reply, a write may or may not have happened |
 

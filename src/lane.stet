@@ -69,7 +69,7 @@ pub type Outcome =
   | released   // It didn't pass, but an operator let it out.
   | waved      // It didn't pass, but the barrier was ordered open.
   | reweighed  // It was sent round to cross again.
-  | diverted   // It was sent to inspection, by a side road.
+  | diverted   // It was sent to the yard, by a side road.
 
 // The operator's standing order for the barrier. In `auto`, it opens for one truck at a time.
 pub type Mode = auto | open | closed
@@ -242,15 +242,20 @@ pub fn Lane.reweigh(edit self, number: WeighingNumber) {
   @admit(Visit { id: visit.id, truck, reweigh_of: number })
 }
 
-pub fn Lane.divert(edit self, number: WeighingNumber) {
+// Returns the truck, which has left the lane.
+pub fn Lane.divert(edit self, number: WeighingNumber) -> Visit {
   claim if succeeds {
-    old @stage is :waiting(waiting) and waiting.weighing.number == number and @stage is :empty
+    old @stage is :waiting(waiting)
+      and waiting.weighing.number == number
+      and result == waiting.visit
+      and @stage is :empty
   } else {
     @stage == old @stage
   }
 
-  _ = @waiting_after(number)
+  visit = @waiting_after(number).visit
   @stage = :empty
+  visit
 }
 
 // An order names a weighing, so that one that comes late can't be applied to the next truck.

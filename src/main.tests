@@ -387,6 +387,36 @@ test "when operators give orders at once, a truck is dealt with once" {
   })
 }
 
+// ## The yard
+
+test "a diverted truck is parked, whatever its verdict, and takes no orders for the lane" {
+  with_server(() => {
+    expect send("YARD") == "OK 0" and send("YARD 1") == "ERR args"
+    send_all(["CLASS {rigid}", "BARRIER closed", good_truck, "{good_truck} script=stop:1"])
+    send_all(["ADVANCE 60000", "DIVERT 1", "ADVANCE 60000", "DIVERT 2", "BARRIER open"])
+    for order in ["REWEIGH", "RELEASE", "DIVERT"] { expect send("{order} 1") == "ERR gone" }
+
+    send_all(["ADVANCE 60000"])
+    expect outcomes() == ["diverted", "diverted"] and status_of("lane") == "empty"
+    expect send("YARD")
+      == "OK 2\n1 truck=1 plate=OK-1 declared=16000\n2 truck=2 plate=OK-1 declared=16000"
+  })
+}
+
+test "a full yard leaves a truck waiting, and it can still be released" {
+  with_server(() => {
+    for n in 1..=100 { send_all([good_truck, "ADVANCE 60000", "DIVERT {n}"]) }
+    send_all([good_truck, "ADVANCE 60000"])
+    expect send("DIVERT 102") == "ERR missing" and send("DIVERT 100") == "ERR gone"
+    expect send("DIVERT 101") == "ERR full"
+    expect values_of("outcome", send("WEIGHING 101")) == ["waiting"]
+    expect values_of("truck", send("YARD")) == List.filled_by(100, i => "{i + 1}")
+
+    send_all(["RELEASE 101", "ADVANCE 60000"])
+    expect values_of("outcome", send("WEIGHING 101")) == ["released"]
+  })
+}
+
 // ## Real time
 
 test "the lane keeps time by itself, however long it was idle" {

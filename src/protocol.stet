@@ -18,6 +18,7 @@ pub type Query =
   | poll(after: WeighingNumber)
   | signals(WeighingNumber)
   | tolerance
+  | yard
 
 pub type Command =
   | put_class(Class)
@@ -50,6 +51,7 @@ pub fn parse(line: [u8]) -> Request {
     ["WEIGHING", number] => :query(:weighing(parse_number(number)))
     ["POLL", after] => :query(:poll(parse_number(after)))
     ["SIGNALS", number] => :query(:signals(parse_number(number)))
+    ["YARD"] => :query(:yard)
     [word, ..] if is_command(word) => fail Rejection.args
     else => fail Rejection.unknown
   }
@@ -57,7 +59,7 @@ pub fn parse(line: [u8]) -> Request {
 
 fn is_command(word: Str) -> Bool {
   word is "CLASS" | "UNCLASS" | "CLASSES" | "TRUCK" | "ADVANCE" | "STATUS" | "WEIGHING" | "POLL"
-    | "SIGNALS" | "TOLERANCE" | "REWEIGH" | "RELEASE" | "DIVERT" | "BARRIER"
+    | "SIGNALS" | "TOLERANCE" | "REWEIGH" | "RELEASE" | "DIVERT" | "BARRIER" | "YARD"
 }
 
 fn parse_name(word: Str) -> Name { Name.of(word) else fail Rejection.bad("name") }

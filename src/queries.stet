@@ -5,7 +5,9 @@ import ./protocol { Query }
 import ./rejection { Rejection }
 import ./sensors { Signal }
 import ./state { Entry, State }
+import ./units { WeighingNumber }
 import ./verdicts { Finding, Report }
+import ./yard { Stay }
 
 const weighings_per_poll = 100
 
@@ -27,6 +29,7 @@ pub fn run(state: State, query: Query) -> Text {
       recording = state.recordings.get(number) else fail Rejection.missing
       listing(recording.signals.map(signal_line))
     }
+    :yard => listing(state.yard.all().to_list().map(((number, stay)) => stay_line(number, stay)))
   }
 }
 
@@ -110,4 +113,11 @@ fn signal_line(signal: Signal) -> Text {
   }
 
   "{signal.at.micros()} {event}"
+}
+
+// ## The yard
+
+fn stay_line(number: WeighingNumber, stay: Stay) -> Text {
+  truck = stay.visit.truck
+  "{number} truck={stay.visit.id} plate={truck.plate} declared={truck.declaration.gross()}"
 }

@@ -2,14 +2,14 @@
 import ./units { Name }
 
 pub type Rejection =
-  | unknown               // There's no such command.
-  | args                  // It has too many or too few words, or a field that it doesn't take.
-  | bad(field: Text)      // This argument is left out, repeated, malformed or out of range.
-  | missing               // There's no such class or weighing.
+  | unknown  // There's no such command.
+  | args  // It has too many or too few words, or a field that it doesn't take.
+  | bad(field: Text)  // This argument is left out, repeated, malformed or out of range.
+  | missing  // There's no such class or weighing.
   | overlap(class: Name)  // A vehicle could fit both the new class and this one.
-  | gone                  // That weighing's truck is no longer waiting at the barrier.
-  | closed                // The barrier has been ordered closed.
-  | full                  // There's no room for another class, or another truck in the queue.
+  | gone  // That weighing's truck is no longer waiting at the barrier.
+  | closed  // The barrier has been ordered closed.
+  | full  // There's no room for another class, or another truck in the queue or yard.
 
 pub fn Rejection.reply(self) -> Text {
   match self {

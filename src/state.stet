@@ -9,9 +9,11 @@ import ./sensors { Signal }
 import ./trucks { Truck }
 import ./units { Kilograms, Name, TruckId, WeighingNumber }
 import ./verdicts { judge, Policy }
+import ./yard { Stay }
 
 const max_classes = 200
 const max_queued = 1_000
+const max_parked = 100
 
 pub data Entry { taken: Moment, weighing: Weighing }
 
@@ -28,6 +30,9 @@ pub type State {
   pub readonly weighings: store.Table<WeighingNumber, Entry, store.OnDisk> = store.Table(),
   pub readonly recordings: store.Table<WeighingNumber, Recording, store.OnDisk> = store.Table(),
   pub readonly outcomes: store.Table<WeighingNumber, Outcome, store.OnDisk> = store.Table(),
+
+  // Each truck is under the weighing after which it was parked.
+  pub readonly yard: store.Table<WeighingNumber, Stay> = store.Table(max_rows: max_parked),
 }
 
 pub State is store.Tables
@@ -193,7 +198,9 @@ pub fn State.reweigh(edit self, number: WeighingNumber) {
 }
 
 pub fn State.divert(edit self, number: WeighingNumber) {
-  @lane.divert(number)
+  visit = @lane.divert(number)
+  if @yard.size() >= max_parked { fail Rejection.full }
+  @yard.insert(number, Stay { visit })
   @outcomes.insert(number, :diverted)
 }
 

@@ -1,0 +1,4 @@
+// A truck's stay in the inspection yard.
+import ./lane { Visit }
+
+pub data Stay { visit: Visit }
