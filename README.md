@@ -76,6 +76,14 @@ does the queue behind it.
 Its `outcome` is `waiting` until the truck has gone, and then `passed`, `released`, `waved` (through
 an open barrier), `reweighed` or `diverted`.
 
+**A line of `YARD`** looks like this:
+
+    1 truck=1 plate=A declared=42000 over=gross:2000,group:3:3000
+
+`over` compares that weighing with the class that it fits now. It gives each limit that's exceeded,
+as in `findings`, and the excess. It's left out if nothing is over, no class fits, or the weighing is
+invalid.
+
 | `ERR` | Why |
 |-|-|
 | `args`, `bad FIELD` | The words don't fit the command, or that one is left out, repeated or out of range |

@@ -403,6 +403,27 @@ test "a diverted truck is parked, whatever its verdict, and takes no orders for 
   })
 }
 
+test "the yard shows how far over a truck is, by the class that it fits now" {
+  with_server(() => {
+    truck = "TRUCK A tare=0 cargo=9 axles=7000,9000,9000,9500 spacings=4000,5000,1300 speed=5"
+    send_all([truck, "{truck} script=stop:1", "ADVANCE 60000", "DIVERT 1", "ADVANCE 60000"])
+    send_all(["DIVERT 2"])
+    expect values_of("over", send("YARD")) == []
+
+    class = "CLASS four spacings=4000-4000,5000-5000,1300-1300"
+    send_all(["{class} gross=34000 axle=8999 tandem=18000"])
+    expect send("YARD") == """
+      OK 2
+      1 truck=1 plate=A declared=9 over=gross:500,axle:2:1,axle:3:1,axle:4:501,group:3:500
+      2 truck=2 plate=A declared=9
+      """
+
+    send_all(["{class} gross=34500 axle=9500 tandem=18500 tridem=1"])
+    expect values_of("over", send("YARD")) == []
+    expect values_of("findings", send("WEIGHING 1")) == ["unclassified,misdeclared"]
+  })
+}
+
 test "a full yard leaves a truck waiting, and it can still be released" {
   with_server(() => {
     for n in 1..=100 { send_all([good_truck, "ADVANCE 60000", "DIVERT {n}"]) }

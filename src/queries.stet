@@ -1,12 +1,11 @@
 // The requests that only read, and how their answers are written.
 import ./classes { Class }
-import ./lane { Outcome }
+import ./lane { Outcome, Weighing }
 import ./protocol { Query }
 import ./rejection { Rejection }
 import ./sensors { Signal }
 import ./state { Entry, State }
-import ./units { WeighingNumber }
-import ./verdicts { Finding, Report }
+import ./verdicts { Finding, Policy, Report }
 import ./yard { Stay }
 
 const weighings_per_poll = 100
@@ -29,7 +28,13 @@ pub fn run(state: State, query: Query) -> Text {
       recording = state.recordings.get(number) else fail Rejection.missing
       listing(recording.signals.map(signal_line))
     }
-    :yard => listing(state.yard.all().to_list().map(((number, stay)) => stay_line(number, stay)))
+    :yard => {
+      policy = state.policy()
+      listing(state.yard.all().to_list().map(((number, stay)) => {
+        entry = state.weighings.get(number) else panic("a truck is parked only after a weighing")
+        stay_line(stay, entry.weighing, policy)
+      }))
+    }
   }
 }
 
@@ -117,7 +122,10 @@ fn signal_line(signal: Signal) -> Text {
 
 // ## The yard
 
-fn stay_line(number: WeighingNumber, stay: Stay) -> Text {
-  truck = stay.visit.truck
-  "{number} truck={stay.visit.id} plate={truck.plate} declared={truck.declaration.gross()}"
+fn stay_line(stay: Stay, weighing: Weighing, policy: Policy) -> Text {
+  var line = "{weighing.number} truck={weighing.truck} plate={weighing.plate} "
+    + "declared={stay.visit.truck.declaration.gross()}"
+  over = policy.overloads_in(weighing.verdict).map(it => "{finding_word(it.finding)}:{it.excess}")
+  if not over.is_empty() { line.add(" over={over.join(",")}") }
+  line
 }

@@ -37,6 +37,9 @@ pub type Finding =
   | over_group(number: Int)
   | misdeclared
 
+// A limit that's exceeded, and by how many kilograms.
+pub data Overload { finding: Finding, excess: Int }
+
 pub data Report {
   measured: Measurement,
   groups: List<Group>,
@@ -97,9 +100,9 @@ spec fn is_group_within(axle_count: Int, load: Int, limits: Limits) -> Bool {
 
 fn inspect(measured: Measurement, declaration: Declaration, policy: Policy) -> Report {
   groups = group_axles(measured.axles, measured.spacings)
-  class = policy.classes.first_where(class => class.fits(measured.spacings))
+  class = policy.class_of(measured)
   var findings: List<Finding> = if class is some(found) {
-    overloads(measured, groups, found.limits)
+    overloads(measured, groups, found.limits).map(overload => overload.finding)
   } else {
     [:unclassified]
   }
@@ -109,27 +112,44 @@ fn inspect(measured: Measurement, declaration: Declaration, policy: Policy) -> R
   Report { measured, groups, class: class?.name, findings }
 }
 
-fn overloads(measured: Measurement, groups: [Group], limits: Limits) -> List<Finding> {
+fn Policy.class_of(self, measured: Measurement) -> Class? {
+  @classes.first_where(class => class.fits(measured.spacings))
+}
+
+// Compares an earlier weighing with the class that it fits under this policy.
+pub fn Policy.overloads_in(self, verdict: Verdict) -> List<Overload> {
+  :weighed(report) = verdict else return []
+  class = @class_of(report.measured) else return []
+  overloads(report.measured, report.groups, class.limits)
+}
+
+fn overloads(measured: Measurement, groups: [Group], limits: Limits) -> List<Overload> {
   claim result.is_empty()
     == (measured.gross <= limits.gross
       and (every load in measured.axles { load <= limits.axle })
       and every group in groups { is_group_within(group.axle_count, group.load, limits) })
 
-  var findings = List<Finding>()
-  if measured.gross > limits.gross { findings.push(:over_gross) }
+  var found = List<Overload>()
+  if measured.gross > limits.gross {
+    found.push(Overload { finding: :over_gross, excess: measured.gross - limits.gross })
+  }
+
   for index, load in measured.axles {
-    if load > limits.axle { findings.push(:over_axle(index + 1)) }
+    if load > limits.axle {
+      found.push(Overload { finding: :over_axle(index + 1), excess: load - limits.axle })
+    }
   }
 
   for index, group in groups {
-    if is_overloaded(group, limits) { findings.push(:over_group(index + 1)) }
+    if group_limit(group, limits) is some(limit) and group.load > limit {
+      found.push(Overload { finding: :over_group(index + 1), excess: group.load - limit })
+    }
   }
 
-  findings
+  found
 }
 
-fn is_overloaded(group: Group, limits: Limits) -> Bool {
-  if group.axle_count < 2 { return false }
-  limit = if group.axle_count == 2 { limits.tandem } else { limits.tridem }
-  limit is some(most) and group.load > most
+fn group_limit(group: Group, limits: Limits) -> Kilograms? {
+  if group.axle_count < 2 { return none }
+  if group.axle_count == 2 { limits.tandem } else { limits.tridem }
 }
