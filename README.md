@@ -59,6 +59,9 @@ followed by n lines. Weights are in kg, lengths in mm, speeds in km/h and times 
 | `RELEASE n`, `DIVERT n` | Opens the barrier for that truck, or parks it in the yard |
 | `BARRIER auto`, `open`, `closed` | Opens for one truck at a time, for all, or for none. It lowers only once the loop is clear |
 | `YARD` | Lists the parked trucks, by the weighing after which each was parked |
+| `RECALL n` | Frees the place of the truck that's parked after weighing n, and sends it to be weighed again |
+| `TURNBACK n` | Frees its place, and refuses it entry for good |
+| `ACTIONS n` | Lists the orders that were accepted for it, oldest first, each with its `time`, also after it has left |
 
 **A script** begins as the front axle reaches the first strip. `to:MM` drives until that axle is so
 far past the strip, in reverse if need be. `stop:MS` stands still, and `speed:KMH` changes speed.
@@ -84,12 +87,17 @@ an open barrier), `reweighed` or `diverted`.
 as in `findings`, and the excess. It's left out if nothing is over, no class fits, or the weighing is
 invalid.
 
+**Recalled trucks** enter the lane when it's empty, in the order of their recall and ahead of the
+queue. Until then they count in `queued`, but not toward its limit. Each keeps its id and crosses as
+a reweigh does, and may be held and parked again. The earlier weighing stays `diverted`.
+
 | `ERR` | Why |
 |-|-|
 | `args`, `bad FIELD` | The words don't fit the command, or that one is left out, repeated or out of range |
 | `missing` | There's no such class or weighing |
 | `overlap NAME` | A vehicle could fit both this class and that one |
-| `gone`, `closed` | That weighing's truck is no longer waiting, or it can't be released while the barrier is ordered closed |
+| `gone` | That weighing's truck is no longer waiting. For an order to the yard, it isn't parked after that very weighing |
+| `closed` | A truck can't be released while the barrier is ordered closed |
 | `full` | There are already 200 classes, 1,000 queued trucks or 100 parked ones |
 | `unknown`, `long`, `busy` | It isn't a command, it's too long, or there are too many connections. The connection is closed |
 | `down` | The data couldn't be saved or read, and the connection is closed. As when there's no reply, a write may or may not have happened |

@@ -97,6 +97,7 @@ fn run(edit state: State, command: Command, now: Moment) -> Text {
     :release(number) => state.release(number)
     :divert(number) => state.divert(number)
     :set_mode(mode) => state.set_mode(mode)
+    :yard_order(number, order) => state.give_order(number, order, now)
   }
 
   prove state.follows_from(old state) by { cases command }

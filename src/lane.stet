@@ -16,6 +16,11 @@ const reweigh_speed: Speed = 5
 
 pub data Visit { id: TruckId, truck: Truck, reweigh_of: WeighingNumber? = none }
 
+// The truck is sent round after that weighing, and this time its driver crosses properly.
+pub fn Visit.for_reweigh(self, number: WeighingNumber) -> Visit {
+  Visit { id: @id, truck: Truck { ..@truck, speed: reweigh_speed, script: [] }, reweigh_of: number }
+}
+
 // Whether it's the same vehicle, sent round after that weighing to cross slowly and steadily.
 pub spec fn Visit.is_reweigh_of(self, earlier: Visit, number: WeighingNumber) -> Bool {
   @id == earlier.id
@@ -225,7 +230,7 @@ pub fn Lane.release(edit self, number: WeighingNumber) {
   @stage = :waiting(Waiting { ..waiting, is_released: true })
 }
 
-// The truck goes round ahead of the queue, and this time its driver crosses properly.
+// The truck goes round ahead of any that are queued or recalled.
 pub fn Lane.reweigh(edit self, number: WeighingNumber) {
   claim if succeeds {
     old @stage is :waiting(waiting)
@@ -237,9 +242,8 @@ pub fn Lane.reweigh(edit self, number: WeighingNumber) {
   }
 
   visit = @waiting_after(number).visit
-  truck = Truck { ..visit.truck, speed: reweigh_speed, script: [] }
   @stage = :empty
-  @admit(Visit { id: visit.id, truck, reweigh_of: number })
+  @admit(visit.for_reweigh(number))
 }
 
 // Returns the truck, which has left the lane.

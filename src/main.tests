@@ -426,7 +426,7 @@ test "the yard shows how far over a truck is, by the class that it fits now" {
 
 test "a full yard leaves a truck waiting, and it can still be released" {
   with_server(() => {
-    for n in 1..=100 { send_all([good_truck, "ADVANCE 60000", "DIVERT {n}"]) }
+    park(100)
     send_all([good_truck, "ADVANCE 60000"])
     expect send("DIVERT 102") == "ERR missing" and send("DIVERT 100") == "ERR gone"
     expect send("DIVERT 101") == "ERR full"
@@ -435,6 +435,100 @@ test "a full yard leaves a truck waiting, and it can still be released" {
 
     send_all(["RELEASE 101", "ADVANCE 60000"])
     expect values_of("outcome", send("WEIGHING 101")) == ["released"]
+  })
+}
+
+// Parks that many trucks, which no class fits, on a new server.
+fn park(count: Int) {
+  for n in 1..=count { send_all([good_truck, "ADVANCE 60000", "DIVERT {n}"]) }
+}
+
+fn actions(number: Int) -> List<Text> { send("ACTIONS {number}").lines().map(without_time) }
+
+test "recalled trucks come in the order of their recall, after a reweigh and before the queue" {
+  with_server(() => {
+    park(3)
+    send_all([good_truck, good_truck, "ADVANCE 60000", "RECALL 3", "RECALL 1", "REWEIGH 4"])
+    expect status_of("queued") == "3" and values_of("truck", send("YARD")) == ["2"]
+
+    send_all(["CLASS {rigid}", "ADVANCE 120000"])
+    expect values_of("truck", send("POLL 4")) == ["4", "3", "1", "5"]
+    expect values_of("reweigh_of", send("POLL 4")) == ["4", "3", "1"]
+    expect outcomes().join(" ")
+      == "diverted diverted diverted reweighed passed passed passed passed"
+    expect actions(3) == ["OK 1", "recall"] and actions(2) == ["OK 0"]
+  })
+}
+
+test "a recalled truck crosses as a reweigh does, and its earlier pass or release doesn't count" {
+  with_server(() => {
+    send_all(["CLASS {rigid}", "{good_truck} script=speed:3.6", "ADVANCE 13500", "RELEASE 1"])
+    send_all(["DIVERT 1", "UNCLASS rigid", "RECALL 1", "ADVANCE 60000"])
+    expect values_of("verdict", send("POLL 0")) == ["pass", "hold"]
+    expect values_of("speed", send("POLL 0")) == ["3.6", "5.0"]
+    expect outcomes() == ["diverted", "waiting"] and status_of("barrier") == "down"
+
+    // Its new stay goes by its new weighing.
+    send_all(["DIVERT 2"])
+    expect send("RECALL 1") == "ERR gone" and send("TURNBACK 1") == "ERR gone"
+    expect send("YARD") == "OK 1\n2 truck=1 plate=OK-1 declared=16000"
+  })
+}
+
+test "a truck that's turned back frees its place, and never comes to the lane" {
+  with_server(() => {
+    park(1)
+    send_all([good_truck, "ADVANCE 60000"])
+    status = send("STATUS")
+    expect send("TURNBACK 1") == "OK" and send("YARD") == "OK 0" and send("STATUS") == status
+    for order in ["RECALL", "TURNBACK"] {
+      expect send("{order} 1") == "ERR gone" and send("{order} 2") == "ERR gone"
+    }
+
+    for request in ["RECALL", "TURNBACK", "ACTIONS"] {
+      expect send("{request} 0") == "ERR missing" and send("{request} 3") == "ERR missing"
+      expect send("{request} x") == "ERR bad number" and send(request) == "ERR args"
+    }
+
+    send_all(["BARRIER open", "ADVANCE 60000"])
+    expect outcomes() == ["diverted", "waved"] and actions(1) == ["OK 1", "turnback"]
+  })
+}
+
+test "an action has the time at which it was taken" {
+  with_server(() => {
+    park(1)
+    wait(1m)
+    send_all(["RECALL 1"])
+    wait(1m)
+    send_all(["ADVANCE 60000"])
+    [first, second] = values_of("time", send("POLL 0")) else panic("it's weighed twice")
+    expect values_of("time", send("ACTIONS 1")) is [taken] and first < taken < second
+  })
+}
+
+test "when officers give orders at once, a parked truck leaves the yard once" {
+  with_server(() => {
+    park(1)
+    orders = ["RECALL 1", "TURNBACK 1"]
+    replies = simulate(only: [], () => tasks.map(orders, order => send_as(order, order)))
+    if replies[0] == "OK" {
+      expect replies[1] == "ERR gone" and actions(1) == ["OK 1", "recall"]
+      expect status_of("lane") == "approaching"
+    } else {
+      expect replies == ["ERR gone", "OK"] and actions(1) == ["OK 1", "turnback"]
+      expect status_of("lane") == "empty"
+    }
+  })
+}
+
+test "a recall sets an idle lane going by itself" {
+  in_real_time(() => {
+    park(1)
+    wait(1m)
+    send_all(["CLASS {rigid}", "RECALL 1"])
+    wait(20s)
+    expect outcomes() == ["diverted", "passed"]
   })
 }
 

@@ -5,6 +5,7 @@ import ./lane { Mode }
 import ./rejection { Rejection }
 import ./trucks { Declaration, max_steps, Pause, Position, Step, Truck }
 import ./units { Kilograms, Kmh, max_axles, Name, Spacing, Speed, WeighingNumber }
+import ./yard { Order }
 
 // How far one command may move the lane's clock.
 pub type Advance = Duration where 0s <= it <= 24h
@@ -19,6 +20,7 @@ pub type Query =
   | signals(WeighingNumber)
   | tolerance
   | yard
+  | actions(WeighingNumber)
 
 pub type Command =
   | put_class(Class)
@@ -30,6 +32,7 @@ pub type Command =
   | release(WeighingNumber)
   | divert(WeighingNumber)
   | set_mode(Mode)
+  | yard_order(WeighingNumber, Order)
 
 pub fn parse(line: [u8]) -> Request {
   text = line.utf8() else fail Rejection.unknown
@@ -52,6 +55,9 @@ pub fn parse(line: [u8]) -> Request {
     ["POLL", after] => :query(:poll(parse_number(after)))
     ["SIGNALS", number] => :query(:signals(parse_number(number)))
     ["YARD"] => :query(:yard)
+    ["RECALL", number] => :command(:yard_order(parse_number(number), :recall))
+    ["TURNBACK", number] => :command(:yard_order(parse_number(number), :turnback))
+    ["ACTIONS", number] => :query(:actions(parse_number(number)))
     [word, ..] if is_command(word) => fail Rejection.args
     else => fail Rejection.unknown
   }
@@ -59,7 +65,8 @@ pub fn parse(line: [u8]) -> Request {
 
 fn is_command(word: Str) -> Bool {
   word is "CLASS" | "UNCLASS" | "CLASSES" | "TRUCK" | "ADVANCE" | "STATUS" | "WEIGHING" | "POLL"
-    | "SIGNALS" | "TOLERANCE" | "REWEIGH" | "RELEASE" | "DIVERT" | "BARRIER" | "YARD"
+    | "SIGNALS" | "TOLERANCE" | "REWEIGH" | "RELEASE" | "DIVERT" | "BARRIER" | "YARD" | "RECALL"
+    | "TURNBACK" | "ACTIONS"
 }
 
 fn parse_name(word: Str) -> Name { Name.of(word) else fail Rejection.bad("name") }

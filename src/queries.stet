@@ -6,7 +6,7 @@ import ./rejection { Rejection }
 import ./sensors { Signal }
 import ./state { Entry, State }
 import ./verdicts { Finding, Policy, Report }
-import ./yard { Stay }
+import ./yard { Action, Stay }
 
 const weighings_per_poll = 100
 
@@ -34,6 +34,10 @@ pub fn run(state: State, query: Query) -> Text {
         entry = state.weighings.get(number) else panic("a truck is parked only after a weighing")
         stay_line(stay, entry.weighing, policy)
       }))
+    }
+    :actions(number) => {
+      if not state.weighings.has(number) { fail Rejection.missing }
+      listing(state.actions.all().under(number).values().map(action_line))
     }
   }
 }
@@ -63,8 +67,9 @@ fn status_line(state: State) -> Text {
   }
 
   presence = if state.lane.is_loop_occupied() { "occupied" } else { "clear" }
+  queued = state.queue.size() + state.recalled.size()
   "lane={stage} loop={presence} barrier={state.lane.barrier_motion().name} "
-    + "mode={state.lane.mode.name} queued={state.queue.size()} weighings={state.lane.weighing_count}"
+    + "mode={state.lane.mode.name} queued={queued} weighings={state.lane.weighing_count}"
 }
 
 // ## Weighings
@@ -128,4 +133,13 @@ fn stay_line(stay: Stay, weighing: Weighing, policy: Policy) -> Text {
   over = policy.overloads_in(weighing.verdict).map(it => "{finding_word(it.finding)}:{it.excess}")
   if not over.is_empty() { line.add(" over={over.join(",")}") }
   line
+}
+
+fn action_line(action: Action) -> Text {
+  order: Text = match action.order {
+    :recall => "recall"
+    :turnback => "turnback"
+  }
+
+  "{order} time={action.taken}"
 }

@@ -7,7 +7,7 @@ pub type Rejection =
   | bad(field: Text)  // This argument is left out, repeated, malformed or out of range.
   | missing  // There's no such class or weighing.
   | overlap(class: Name)  // A vehicle could fit both the new class and this one.
-  | gone  // That weighing's truck is no longer waiting at the barrier.
+  | gone  // That weighing's truck isn't waiting, or parked, as the order needs it to be.
   | closed  // The barrier has been ordered closed.
   | full  // There's no room for another class, or another truck in the queue or yard.
 

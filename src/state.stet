@@ -9,7 +9,7 @@ import ./sensors { Signal }
 import ./trucks { Truck }
 import ./units { Kilograms, Name, TruckId, WeighingNumber }
 import ./verdicts { judge, Policy }
-import ./yard { Stay }
+import ./yard { Action, Order, Stay }
 
 const max_classes = 200
 const max_queued = 1_000
@@ -33,6 +33,13 @@ pub type State {
 
   // Each truck is under the weighing after which it was parked.
   pub readonly yard: store.Table<WeighingNumber, Stay> = store.Table(max_rows: max_parked),
+
+  // Trucks on their way back to the lane, in the order of their recall.
+  recall_count: Int = 0,
+  pub readonly recalled: store.Table<Int, Visit> = store.Table(),
+
+  // Each weighing's actions are numbered from 0.
+  pub readonly actions: store.Table<(WeighingNumber, Int), Action, store.OnDisk> = store.Table(),
 }
 
 pub State is store.Tables
@@ -47,6 +54,7 @@ pub State is saved_state.Stored {
     records_are_fixed = after.weighings.all_old_rows(before.weighings, _ => false)
       and after.recordings.all_old_rows(before.recordings, _ => false)
       and after.outcomes.all_old_rows(before.outcomes, _ => false)
+      and after.actions.all_old_rows(before.actions, _ => false)
     kept_fixed =
       tx.keeps_rule("a weighing's records are never changed or removed", records_are_fixed)
     proved require kept_fixed
@@ -179,9 +187,13 @@ fn State.admit_next(edit self) {
   claim @follows_from(old self) and @has_obeyed_since(old self)
   claim if (old self).has_valid_lane() { @has_no_new_truck_since(old self) }
 
-  [(id, truck)] = @queue.all().limit(1).to_list() else return
-  @queue.remove(id)
-  @lane.admit(Visit { id, truck })
+  if @recalled.all().limit(1).to_list() is [(turn, visit)] {
+    @recalled.remove(turn)
+    @lane.admit(visit)
+  } else if @queue.all().limit(1).to_list() is [(id, truck)] {
+    @queue.remove(id)
+    @lane.admit(Visit { id, truck })
+  }
 }
 
 // ## An operator's orders
@@ -208,6 +220,23 @@ pub fn State.divert(edit self, number: WeighingNumber) {
 pub fn State.release(edit self, number: WeighingNumber) { @lane.release(number) }
 
 pub fn State.set_mode(edit self, mode: Mode) { @lane.set_mode(mode) }
+
+// ## The yard
+
+// Carries out an order for the truck that's parked after that weighing, and records it.
+pub fn State.give_order(edit self, number: WeighingNumber, order: Order, now: Moment) {
+  if not @weighings.has(number) { fail Rejection.missing }
+  stay = @yard.get(number) else fail Rejection.gone
+  @actions.insert((number, stay.action_count), Action { taken: now, order })
+  match order {
+    :recall => {
+      @yard.remove(number)
+      @recall_count += 1
+      @recalled.insert(@recall_count, stay.visit.for_reweigh(number))
+    }
+    :turnback => @yard.remove(number)
+  }
+}
 
 // ## What's proved of the saved data
 

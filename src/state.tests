@@ -1,11 +1,12 @@
 // These tests break each rule in `State.rules` on purpose, which the commands never do.
 import ./samples { rigid }
 
-// Returns whether the rules allow this edit, after one truck has been weighed and diverted.
+// Returns whether the rules allow this edit, after one truck has been diverted and turned back.
 fn is_allowed(make_edit: fn(edit State) fails Rejection) -> Bool {
   var before = State()
   weigh_one(edit before)
   before.divert(WeighingNumber(1))
+  before.give_order(WeighingNumber(1), :turnback, Moment.epoch())
 
   var after = copy before, tx = saved_state.fake_tx("", Moment.epoch())
   make_edit(edit after)
@@ -25,6 +26,12 @@ test "a weighing's records can't be changed or removed" {
   expect not is_allowed(state => state.outcomes.put(first, :passed))
 }
 
+test "an action can't be changed or removed" {
+  key = (WeighingNumber(1), 0)
+  expect not is_allowed(state => state.actions.remove(key))
+  expect not is_allowed(state => _ = state.actions.update(key, action => action.order = :recall))
+}
+
 test "a weighing can't go unrecorded" {
   expect is_allowed(state => weigh_one(edit state))
   expect not is_allowed(state => {
@@ -41,6 +48,19 @@ test "a full queue or class table refuses more" {
   for i in 0..max_classes { state.put_class(narrow_class(i)) }
   expect state.put_class(narrow_class(max_classes)) fails Rejection.full
   state.put_class(narrow_class(0))  // It can still replace one.
+}
+
+test "a recalled truck neither needs nor takes a place in the queue" {
+  var state = State()
+  for number in 1..=2 {
+    weigh_one(edit state)
+    state.divert(WeighingNumber(number))
+  }
+
+  state.give_order(WeighingNumber(1), :recall, Moment.epoch())
+  for _ in 0..max_queued { _ = state.enqueue(rigid()) }
+  state.give_order(WeighingNumber(2), :recall, Moment.epoch())
+  expect state.queue.size() == 1_000 and state.recalled.size() == 2
 }
 
 fn narrow_class(i: Int) -> Class {
