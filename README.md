@@ -59,7 +59,9 @@ followed by n lines. Weights are in kg, lengths in mm, speeds in km/h and times 
 | `RELEASE n`, `DIVERT n` | Opens the barrier for that truck, or parks it in the yard |
 | `BARRIER auto`, `open`, `closed` | Opens for one truck at a time, for all, or for none. It lowers only once the loop is clear |
 | `YARD` | Lists the parked trucks, by the weighing after which each was parked |
-| `RECALL n` | Frees the place of the truck that's parked after weighing n, and sends it to be weighed again |
+| `AMEND n tare=KG cargo=KG` | Replaces the declaration of the truck that's parked after weighing n |
+| `RELOAD n axles=KG,…` | Replaces what its axles really weigh. It has to have as many as before |
+| `RECALL n` | Frees its place, and sends it to be weighed again |
 | `TURNBACK n` | Frees its place, and refuses it entry for good |
 | `ACTIONS n` | Lists the orders that were accepted for it, oldest first, each with its `time`, also after it has left |
 
@@ -83,9 +85,9 @@ an open barrier), `reweighed` or `diverted`.
 
     1 truck=1 plate=A declared=42000 over=gross:2000,group:3:3000
 
-`over` compares that weighing with the class that it fits now. It gives each limit that's exceeded,
-as in `findings`, and the excess. It's left out if nothing is over, no class fits, or the weighing is
-invalid.
+`declared` is as it now stands. `over` compares that weighing with the class that it fits now, so
+`RELOAD` doesn't change it. It gives each limit that's exceeded, as in `findings`, and the excess.
+It's left out if nothing is over, no class fits, or the weighing is invalid.
 
 **Recalled trucks** enter the lane when it's empty, in the order of their recall and ahead of the
 queue. Until then they count in `queued`, but not toward its limit. Each keeps its id and crosses as
@@ -98,7 +100,7 @@ a reweigh does, and may be held and parked again. The earlier weighing stays `di
 | `overlap NAME` | A vehicle could fit both this class and that one |
 | `gone` | That weighing's truck is no longer waiting. For an order to the yard, it isn't parked after that very weighing |
 | `closed` | A truck can't be released while the barrier is ordered closed |
-| `full` | There are already 200 classes, 1,000 queued trucks or 100 parked ones |
+| `full` | There are already 200 classes, 1,000 queued trucks or 100 parked ones, or this stay has had 100 amendments and reloads |
 | `unknown`, `long`, `busy` | It isn't a command, it's too long, or there are too many connections. The connection is closed |
 | `down` | The data couldn't be saved or read, and the connection is closed. As when there's no reply, a write may or may not have happened |
 

@@ -495,6 +495,92 @@ test "a truck that's turned back frees its place, and never comes to the lane" {
   })
 }
 
+test "an amendment changes only the declaration, and a reload only the load" {
+  with_server(() => {
+    park(2)
+    weighings = send("POLL 0")
+    send_all(["CLASS {rigid.replace("18000", "15000")}"])
+    send_all(["AMEND 1 cargo=8000 tare=7000", "RELOAD 2 axles=6000,9000"])
+    expect send("POLL 0") == weighings
+    expect send("YARD") == """
+      OK 2
+      1 truck=1 plate=OK-1 declared=15000 over=gross:1000
+      2 truck=2 plate=OK-1 declared=16000 over=gross:1000
+      """
+
+    send_all(["RECALL 1", "RECALL 2", "BARRIER open", "ADVANCE 60000"])
+    expect values_of("declared", send("POLL 2")) == ["15000", "16000"]
+    expect values_of("axles", send("POLL 2")) == ["6000,10000", "6000,9000"]
+    expect actions(1) == ["OK 2", "amend tare=7000 cargo=8000", "recall"]
+    expect actions(2) == ["OK 2", "reload axles=6000,9000", "recall"]
+  })
+}
+
+test "a bad amendment or reload is told what's wrong with it, and changes nothing" {
+  with_server(() => {
+    park(1)
+    send_all([good_truck, "ADVANCE 60000"])
+    for (request, reply) in [
+      ("AMEND", "ERR args"),
+      ("AMEND 1 tare=1 cargo=1 axles=1,1", "ERR args"),
+      ("AMEND x tare=1 cargo=1", "ERR bad number"),
+      ("AMEND 1", "ERR bad tare"),
+      ("AMEND 1 tare=1 tare=1 cargo=1", "ERR bad tare"),
+      ("AMEND 1 tare=1 cargo=1000001", "ERR bad cargo"),
+      ("AMEND 3 tare=1", "ERR bad cargo"),
+      ("AMEND 3 tare=1 cargo=1", "ERR missing"),
+      ("AMEND 2 tare=1 cargo=1", "ERR gone"),
+      ("RELOAD", "ERR args"),
+      ("RELOAD 1 axles=1,1 cargo=1", "ERR args"),
+      ("RELOAD 1", "ERR bad axles"),
+      ("RELOAD 1 axles=1,-1", "ERR bad axles"),
+      ("RELOAD 1 axles=1", "ERR bad axles"),
+      ("RELOAD 1 axles=1,1,1", "ERR bad axles"),
+      ("RELOAD 3 axles=1,1,1", "ERR missing"),
+      ("RELOAD 2 axles=1,1,1", "ERR gone"),
+    ] {
+      expect send(request) == reply
+    }
+
+    expect actions(1) == ["OK 0"] and actions(2) == ["OK 0"]
+    send_all(["CLASS {rigid}", "RECALL 1", "DIVERT 2", "ADVANCE 60000"])
+    expect outcomes() == ["diverted", "diverted", "passed"]
+  })
+}
+
+test "a stay takes 100 corrections and can still be ended, and the next stay takes more" {
+  with_server(() => {
+    park(1)
+    for n in 1..=50 {
+      send_all(["AMEND 1 tare=0 cargo={n}", "RELOAD 1 axles=0,{n}"])
+    }
+
+    expect send("AMEND 1 tare=1 cargo=1") == "ERR full" and send("RELOAD 1 axles=1,1") == "ERR full"
+    expect send("RELOAD 1 axles=1,1,1") == "ERR bad axles"
+
+    send_all(["RECALL 1", "ADVANCE 60000", "DIVERT 2", "AMEND 2 tare=1 cargo=1"])
+    expect values_of("cargo", send("ACTIONS 1")) == List.filled_by(50, i => "{i + 1}")
+    expect actions(1)[99..] == ["amend tare=0 cargo=50", "reload axles=0,50", "recall"]
+    expect send("WEIGHING 2").contains(" declared=50 verdict=hold findings=unclassified gross=50 ")
+  })
+}
+
+test "a correction that races a recall is weighed exactly if it's listed" {
+  with_server(() => {
+    park(1)
+    orders = ["AMEND 1 tare=1 cargo=2", "RECALL 1", "RELOAD 1 axles=3,4"]
+    replies = simulate(only: [], () => tasks.map(orders, order => send_as(order, order)))
+    (listed, accepted) = (actions(1), replies.count(reply => reply == "OK"))
+    expect replies.all(reply => reply == "OK" or reply == "ERR gone")
+    expect listed[0] == "OK {accepted}" and listed.last() == "recall"
+
+    send_all(["ADVANCE 60000"])
+    weighing = send("WEIGHING 2")
+    expect values_of("declared", weighing) == [if replies[0] == "OK" { "3" } else { "16000" }]
+    expect values_of("gross", weighing) == [if replies[2] == "OK" { "7" } else { "16000" }]
+  })
+}
+
 test "an action has the time at which it was taken" {
   with_server(() => {
     park(1)

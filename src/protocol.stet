@@ -55,6 +55,8 @@ pub fn parse(line: [u8]) -> Request {
     ["POLL", after] => :query(:poll(parse_number(after)))
     ["SIGNALS", number] => :query(:signals(parse_number(number)))
     ["YARD"] => :query(:yard)
+    ["AMEND", number, ..] => :command(:yard_order(parse_number(number), parse_amend(words[2..])))
+    ["RELOAD", number, ..] => :command(:yard_order(parse_number(number), parse_reload(words[2..])))
     ["RECALL", number] => :command(:yard_order(parse_number(number), :recall))
     ["TURNBACK", number] => :command(:yard_order(parse_number(number), :turnback))
     ["ACTIONS", number] => :query(:actions(parse_number(number)))
@@ -65,8 +67,8 @@ pub fn parse(line: [u8]) -> Request {
 
 fn is_command(word: Str) -> Bool {
   word is "CLASS" | "UNCLASS" | "CLASSES" | "TRUCK" | "ADVANCE" | "STATUS" | "WEIGHING" | "POLL"
-    | "SIGNALS" | "TOLERANCE" | "REWEIGH" | "RELEASE" | "DIVERT" | "BARRIER" | "YARD" | "RECALL"
-    | "TURNBACK" | "ACTIONS"
+    | "SIGNALS" | "TOLERANCE" | "REWEIGH" | "RELEASE" | "DIVERT" | "BARRIER" | "YARD" | "AMEND"
+    | "RELOAD" | "RECALL" | "TURNBACK" | "ACTIONS"
 }
 
 fn parse_name(word: Str) -> Name { Name.of(word) else fail Rejection.bad("name") }
@@ -108,9 +110,7 @@ fn parse_spacing_range(text: Str) -> SpacingRange? {
 
 fn parse_truck(plate: Str, words: [Str]) -> Truck {
   given = Fields(words, ["tare", "cargo", "axles", "spacings", "speed", "script"])
-  axles = given.required("axles", text => parse_list(text, parse_kilograms))
-  if not (2 <= axles.size <= max_axles) { fail Rejection.bad("axles") }
-
+  axles = parse_axles(given)
   spacings = given.required("spacings", text => parse_list(text, parse_spacing))
   if spacings.size != axles.size - 1 { fail Rejection.bad("spacings") }
 
@@ -119,10 +119,7 @@ fn parse_truck(plate: Str, words: [Str]) -> Truck {
 
   truck = Truck {
     plate: Name.of(plate) else fail Rejection.bad("plate"),
-    declaration: Declaration {
-      tare: given.required("tare", parse_kilograms),
-      cargo: given.required("cargo", parse_kilograms),
-    },
+    declaration: parse_declaration(given),
     axles,
     spacings,
     speed: given.required("speed", parse_speed),
@@ -131,6 +128,19 @@ fn parse_truck(plate: Str, words: [Str]) -> Truck {
 
   if not truck.stays_on_strips() { fail Rejection.bad("script") }
   truck
+}
+
+fn parse_axles(given: Fields) -> List<Kilograms> {
+  axles = given.required("axles", text => parse_list(text, parse_kilograms))
+  if not (2 <= axles.size <= max_axles) { fail Rejection.bad("axles") }
+  axles
+}
+
+fn parse_declaration(given: Fields) -> Declaration {
+  Declaration {
+    tare: given.required("tare", parse_kilograms),
+    cargo: given.required("cargo", parse_kilograms),
+  }
 }
 
 fn parse_speed(text: Str) -> Speed? { Speed.of(try Kmh.read(text)) }
@@ -143,3 +153,11 @@ fn parse_step(text: Str) -> Step? {
     else => none
   }
 }
+
+// ## Orders for a parked truck
+
+fn parse_amend(words: [Str]) -> Order {
+  :amend(parse_declaration(Fields(words, ["tare", "cargo"])))
+}
+
+fn parse_reload(words: [Str]) -> Order { :reload(parse_axles(Fields(words, ["axles"]))) }

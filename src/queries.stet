@@ -137,6 +137,8 @@ fn stay_line(stay: Stay, weighing: Weighing, policy: Policy) -> Text {
 
 fn action_line(action: Action) -> Text {
   order: Text = match action.order {
+    :amend(declaration) => "amend tare={declaration.tare} cargo={declaration.cargo}"
+    :reload(axles) => "reload axles={axles.map(load => "{load}").join(",")}"
     :recall => "recall"
     :turnback => "turnback"
   }

@@ -9,7 +9,7 @@ pub type Rejection =
   | overlap(class: Name)  // A vehicle could fit both the new class and this one.
   | gone  // That weighing's truck isn't waiting, or parked, as the order needs it to be.
   | closed  // The barrier has been ordered closed.
-  | full  // There's no room for another class, or another truck in the queue or yard.
+  | full  // There's no room for another class, queued or parked truck, or correction.
 
 pub fn Rejection.reply(self) -> Text {
   match self {

@@ -227,8 +227,10 @@ pub fn State.set_mode(edit self, mode: Mode) { @lane.set_mode(mode) }
 pub fn State.give_order(edit self, number: WeighingNumber, order: Order, now: Moment) {
   if not @weighings.has(number) { fail Rejection.missing }
   stay = @yard.get(number) else fail Rejection.gone
-  @actions.insert((number, stay.action_count), Action { taken: now, order })
+  @actions.insert((number, stay.correction_count), Action { taken: now, order })
   match order {
+    :amend(declaration) => @yard.put(number, stay.amended(declaration))
+    :reload(axles) => @yard.put(number, stay.reloaded(axles))
     :recall => {
       @yard.remove(number)
       @recall_count += 1

@@ -1,11 +1,34 @@
 // A truck's stay in the inspection yard, and the orders that officers give for it.
 import ./lane { Visit }
+import ./rejection { Rejection }
+import ./trucks { Declaration, Truck }
+import ./units { Kilograms }
 
-pub data Stay { visit: Visit, action_count: Int = 0 }
+// Amendments and reloads in all, in one stay.
+const max_corrections = 100
+
+// Any other action ends the stay.
+pub data Stay { visit: Visit, correction_count: Int = 0 }
 
 pub type Order =
-  | recall    // Sends it to be weighed again.
-  | turnback  // Refuses it entry for good.
+  | amend(Declaration)              // Replaces what it declares.
+  | reload(axles: List<Kilograms>)  // Replaces what it really weighs.
+  | recall                          // Sends it to be weighed again.
+  | turnback                        // Refuses it entry for good.
 
 // An order that was accepted.
 pub data Action { taken: Moment, order: Order }
+
+pub fn Stay.amended(self, declaration: Declaration) -> Stay {
+  @corrected(Truck { ..@visit.truck, declaration })
+}
+
+pub fn Stay.reloaded(self, axles: List<Kilograms>) -> Stay {
+  if axles.size != @visit.truck.axles.size { fail Rejection.bad("axles") }
+  @corrected(Truck { ..@visit.truck, axles })
+}
+
+fn Stay.corrected(self, truck: Truck) -> Stay {
+  if @correction_count >= max_corrections { fail Rejection.full }
+  Stay { visit: Visit { ..@visit, truck }, correction_count: @correction_count + 1 }
+}
