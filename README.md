@@ -58,6 +58,7 @@ followed by n lines. Weights are in kg, lengths in mm, speeds in km/h and times 
 | `REWEIGH n` | Sends the truck that's waiting after weighing n round to cross again |
 | `RELEASE n`, `DIVERT n` | Opens the barrier for that truck, or parks it in the yard |
 | `BARRIER auto`, `open`, `closed` | Opens for one truck at a time, for all, or for none. It lowers only once the loop is clear |
+| `AUTODIVERT [on]`, `[off]` | Shows or sets whether a truck that doesn't pass is parked as it clears the loop. It starts off |
 | `YARD` | Lists the parked trucks, by the weighing after which each was parked |
 | `AMEND n tare=KG cargo=KG` | Replaces the declaration of the truck that's parked after weighing n |
 | `RELOAD n axles=KG,…` | Replaces what its axles really weigh. It has to have as many as before |
@@ -71,7 +72,8 @@ Then the truck drives on. `to` can go as far as the last axle reaching the secon
 the sum of the spacings plus 500.
 
 **A weighing's `verdict`** is one of these. Any truck but a `pass` waits for an operator, and so
-does the queue behind it.
+does the queue behind it. With `AUTODIVERT on` it's parked instead, unless at that moment the yard is
+full or the barrier is ordered open. A truck that's already waiting is never parked automatically.
 - `pass`.
 - `hold`, with `findings`: `unclassified`, `misdeclared`, or a limit that it's over, which is
   `gross`, `axle:N` or `group:N`, counting from the front. `groups` gives each one's axles and load.

@@ -97,6 +97,7 @@ fn run(edit state: State, command: Command, now: Moment) -> Text {
     :release(number) => state.release(number)
     :divert(number) => state.divert(number)
     :set_mode(mode) => state.set_mode(mode)
+    :set_auto_divert(is_on) => state.is_auto_diverting = is_on
     :yard_order(number, order) => state.give_order(number, order, now)
   }
 

@@ -19,6 +19,7 @@ pub type Query =
   | poll(after: WeighingNumber)
   | signals(WeighingNumber)
   | tolerance
+  | auto_divert
   | yard
   | actions(WeighingNumber)
 
@@ -32,6 +33,7 @@ pub type Command =
   | release(WeighingNumber)
   | divert(WeighingNumber)
   | set_mode(Mode)
+  | set_auto_divert(is_on: Bool)
   | yard_order(WeighingNumber, Order)
 
 pub fn parse(line: [u8]) -> Request {
@@ -54,6 +56,10 @@ pub fn parse(line: [u8]) -> Request {
     ["WEIGHING", number] => :query(:weighing(parse_number(number)))
     ["POLL", after] => :query(:poll(parse_number(after)))
     ["SIGNALS", number] => :query(:signals(parse_number(number)))
+    ["AUTODIVERT"] => :query(:auto_divert)
+    ["AUTODIVERT", "on"] => :command(:set_auto_divert(true))
+    ["AUTODIVERT", "off"] => :command(:set_auto_divert(false))
+    ["AUTODIVERT", _] => fail Rejection.bad("mode")
     ["YARD"] => :query(:yard)
     ["AMEND", number, ..] => :command(:yard_order(parse_number(number), parse_amend(words[2..])))
     ["RELOAD", number, ..] => :command(:yard_order(parse_number(number), parse_reload(words[2..])))
@@ -67,8 +73,8 @@ pub fn parse(line: [u8]) -> Request {
 
 fn is_command(word: Str) -> Bool {
   word is "CLASS" | "UNCLASS" | "CLASSES" | "TRUCK" | "ADVANCE" | "STATUS" | "WEIGHING" | "POLL"
-    | "SIGNALS" | "TOLERANCE" | "REWEIGH" | "RELEASE" | "DIVERT" | "BARRIER" | "YARD" | "AMEND"
-    | "RELOAD" | "RECALL" | "TURNBACK" | "ACTIONS"
+    | "SIGNALS" | "TOLERANCE" | "REWEIGH" | "RELEASE" | "DIVERT" | "BARRIER" | "AUTODIVERT" | "YARD"
+    | "AMEND" | "RELOAD" | "RECALL" | "TURNBACK" | "ACTIONS"
 }
 
 fn parse_name(word: Str) -> Name { Name.of(word) else fail Rejection.bad("name") }

@@ -28,6 +28,7 @@ pub fn run(state: State, query: Query) -> Text {
       recording = state.recordings.get(number) else fail Rejection.missing
       listing(recording.signals.map(signal_line))
     }
+    :auto_divert => if state.is_auto_diverting { "OK on" } else { "OK off" }
     :yard => {
       policy = state.policy()
       listing(state.yard.all().to_list().map(((number, stay)) => {

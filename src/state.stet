@@ -24,6 +24,7 @@ pub data Recording { signals: List<Signal> }
 pub type State {
   classes: store.Table<Name, Class> = store.Table(max_rows: max_classes),
   pub tolerance: Kilograms = 200,
+  pub is_auto_diverting: Bool = false,
   truck_count: Int = 0,
   pub readonly queue: store.Table<TruckId, Truck> = store.Table(max_rows: max_queued),
   pub readonly lane: Lane = Lane(),
@@ -176,11 +177,22 @@ fn State.step(edit self, edit time_left: Duration, policy: Policy, now: Moment) 
     :weighed(weighing, signals) => {
       @weighings.insert(weighing.number, Entry { taken: now, weighing })
       @recordings.insert(weighing.number, Recording { signals })
+      if @should_divert(weighing) {
+        @divert(weighing.number) catch _ { panic("the truck is waiting, and there's room") }
+      }
     }
     :let_out(number, outcome) => @outcomes.insert(number, outcome)
   }
 
   true
+}
+
+// This is asked only as the truck clears the loop, so one that's left waiting stays there.
+fn State.should_divert(self, weighing: Weighing) -> Bool {
+  @is_auto_diverting
+    and not weighing.verdict.is_pass()
+    and @lane.mode is not :open
+    and @has_room_to_park()
 }
 
 fn State.admit_next(edit self) {
@@ -211,7 +223,7 @@ pub fn State.reweigh(edit self, number: WeighingNumber) {
 
 pub fn State.divert(edit self, number: WeighingNumber) {
   visit = @lane.divert(number)
-  if @yard.size() >= max_parked { fail Rejection.full }
+  if not @has_room_to_park() { fail Rejection.full }
   @yard.insert(number, Stay { visit })
   @outcomes.insert(number, :diverted)
 }
@@ -222,6 +234,8 @@ pub fn State.release(edit self, number: WeighingNumber) { @lane.release(number) 
 pub fn State.set_mode(edit self, mode: Mode) { @lane.set_mode(mode) }
 
 // ## The yard
+
+fn State.has_room_to_park(self) -> Bool { @yard.size() < max_parked }
 
 // Carries out an order for the truck that's parked after that weighing, and records it.
 pub fn State.give_order(edit self, number: WeighingNumber, order: Order, now: Moment) {
