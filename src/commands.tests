@@ -1,7 +1,7 @@
 // Runs random days at the border, and checks what callers are told against the rules in NOTES.md.
 // It uses only the protocol's text, and model.tests works out what to expect from what was sent.
 import sim
-import ./model { ModelClass, random_class, random_truck, Sent, Table }
+import ./model { joined, ModelClass, random_class, random_truck, Sent, Table }
 import ./queries
 
 // Handles a request as talk.stet does, but without a disk. A rejected request's draft is dropped.
@@ -27,17 +27,37 @@ fn number(line: Str, key: Str) -> Int {
   field(line, key)?.to_int() else panic("{line} has no {key}")
 }
 
-// What a caller who saw every request would know. `expected` is each weighing's line up to its
-// outcome, and `outcomes` is what became of each.
+// A truck that's due to be weighed.
+data Turn { truck: Int, reweigh_of: Int? = none }
+
+// `crossing` is the truck as it was then, and `line` is the weighing's up to its outcome.
+data Expected { truck: Int, crossing: Sent, line: Text, actions: List<Text> = [] }
+
+// What a caller who saw every request would know. `sent` has each truck as it now stands, and
+// `outcomes` is what became of each weighing.
 type Day {
   state: State = State(),
   table: Table = Table {},
   sent: List<Sent> = [],
   mode: Text = "auto",
   released: Set<Int> = Set(),
-  truck: Int = 0,  // The one that was weighed last.
-  expected: List<Text> = [],
+  is_auto_diverting: Bool = false,
+  admitted: Int = 0,     // How many trucks have left the queue.
+  coming: Turn? = none,  // It's in the lane, and is yet to be weighed.
+  recalled: List<Turn> = [],
+  parked: List<Int> = [],  // By their weighings.
+  expected: List<Expected> = [],
   outcomes: List<Text> = [],
+}
+
+fn Day.add_truck(edit self) {
+  @sent.push(random_truck("T{@sent.size + 1}"))
+  expect send(edit @state, @sent[@sent.size - 1].request()) == "OK {@sent.size}"
+}
+
+fn Day.set_auto_divert(edit self, is_on: Bool) {
+  @is_auto_diverting = is_on
+  expect send(edit @state, "AUTODIVERT {if is_on { "on" } else { "off" }}") == "OK"
 }
 
 fn Day.put_class(edit self, class: ModelClass) {
@@ -68,22 +88,74 @@ fn Day.give_order(edit self, order: Str) {
     expect reply == "ERR gone"
   } else if order == "RELEASE" and @mode == "closed" {
     expect reply == "ERR closed"
+  } else if order == "DIVERT" and @parked.size == 100 {
+    expect reply == "ERR full"
   } else {
     expect reply == "OK"
     match order {
       "RELEASE" => _ = @released.add(weighing)
-      "REWEIGH" => @outcomes[weighing - 1] = "reweighed"
-      else => @outcomes[weighing - 1] = "diverted"
+      "REWEIGH" => {
+        @outcomes[weighing - 1] = "reweighed"
+        @coming = Turn { truck: @expected[weighing - 1].truck, reweigh_of: weighing }
+      }
+      else => @park(weighing)
     }
   }
 }
 
-fn Day.act(edit self) {
-  match Sim.below(20) {
-    0..=2 => {
-      @sent.push(random_truck("T{@sent.size + 1}"))
-      expect send(edit @state, @sent[@sent.size - 1].request()) == "OK {@sent.size}"
+fn Day.park(edit self, weighing: Int) {
+  @outcomes[weighing - 1] = "diverted"
+  @parked.push(weighing)
+}
+
+// It's mostly about a parked truck, but may name any weighing, or none.
+fn Day.give_yard_order(edit self, order: Str) {
+  is_stray = @parked.is_empty() or Sim.below(4) == 0
+  weighing = if is_stray { Sim.below(@expected.size + 2) } else { @parked[Sim.below(@parked.size)] }
+  other = random_truck("")
+  truck = @expected.get(weighing - 1)?.truck
+  axle_count = if truck is some(id) and Sim.below(4) > 0 {
+    @sent[id - 1].axles.size
+  } else {
+    other.axles.size
+  }
+
+  axles = List.filled_by(axle_count, _ => 7_000 + Sim.below(2_200))
+  cargo = axles.sum() - other.tare
+  fields: Text = match order {
+    "AMEND" => " tare={other.tare} cargo={cargo}"
+    "RELOAD" => " axles={joined(axles)}"
+    else => ""
+  }
+
+  reply = send(edit @state, "{order} {weighing}{fields}")
+  id = truck else {
+    expect reply == "ERR missing"
+    return
+  }
+
+  if not @parked.has(weighing) {
+    expect reply == "ERR gone"
+  } else if order == "RELOAD" and axle_count != @sent[id - 1].axles.size {
+    expect reply == "ERR bad axles"
+  } else {
+    expect reply == "OK"
+    @expected[weighing - 1].actions.push("{order.lower_ascii()}{fields}")
+    match order {
+      "AMEND" => @sent[id - 1] = Sent { ..@sent[id - 1], tare: other.tare, cargo }
+      "RELOAD" => @sent[id - 1].axles = axles
+      else => @parked.retain(number => number != weighing)
     }
+
+    if order == "RECALL" { @recalled.push(Turn { truck: id, reweigh_of: weighing }) }
+  }
+
+  @check_actions(weighing)
+}
+
+fn Day.act(edit self) {
+  match Sim.below(25) {
+    0..=2 => @add_truck()
     3 => {
       @mode = sim.one_of(["auto", "auto", "open", "closed"])
       expect send(edit @state, "BARRIER {@mode}") == "OK"
@@ -96,35 +168,47 @@ fn Day.act(edit self) {
       @table.tolerance = Sim.below(400)
       expect send(edit @state, "TOLERANCE {@table.tolerance}") == "OK"
     }
+    10..=13 => @give_yard_order(sim.one_of(["AMEND", "RELOAD", "RECALL", "RECALL", "TURNBACK"]))
+    14 => @set_auto_divert(Sim.below(3) == 0)
     else => expect send(edit @state, "ADVANCE {Sim.below(sim.one_of([5_000, 30_000]))}") == "OK"
   }
 }
 
-// Trucks are weighed in the order that they were sent, by the table as it is now.
+// Recalled trucks come first, and the rest in the order that they were sent.
+fn Day.next_turn(edit self) -> Turn {
+  if @coming.take() is some(turn) { return turn }
+  if not @recalled.is_empty() { return @recalled.remove(0) }
+  @admitted += 1
+  Turn { truck: @admitted }
+}
+
+// A truck is weighed by the table as it is now, and parked by the orders that stand now.
 fn Day.expect_weighing(edit self) {
-  is_reweigh = @outcomes.last() == "reweighed"
-  if not is_reweigh { @truck += 1 }
-  sent = @sent[@truck - 1]
-  crossing = if is_reweigh { Sent { ..sent, speed: 50, driving: :steady } } else { sent }
-  earlier = if is_reweigh { " reweigh_of={@expected.size}" } else { "" }
-  @expected.push(
-    "{@expected.size + 1} truck={@truck} plate={sent.plate}{earlier} "
-      + "declared={sent.tare + sent.cargo} verdict={@table.verdict(crossing)}"
-  )
+  Turn { truck, reweigh_of } = @next_turn()
+  sent = @sent[truck - 1]
+  crossing = if reweigh_of is none { sent } else { Sent { ..sent, speed: 50, driving: :steady } }
+  earlier = reweigh_of.map(weighing => " reweigh_of={weighing}") else ""
+  line = "{@expected.size + 1} truck={truck} plate={sent.plate}{earlier} "
+    + "declared={sent.tare + sent.cargo} verdict={@table.verdict(crossing)}"
+  is_pass = field(line, "verdict") == "pass"
+  @expected.push(Expected { truck, crossing, line })
   @outcomes.push("waiting")
+  if @is_auto_diverting and not is_pass and @mode != "open" and @parked.size < 100 {
+    @park(@expected.size)
+  }
 }
 
 // The outcome that a waiting truck gets if it sets off now, or none if it mustn't.
 fn Day.way_out(self, weighing: Int) -> Text? {
   if @mode == "closed" { return none }
-  if field(@expected[weighing - 1], "verdict") == "pass" { return "passed" }
+  if field(@expected[weighing - 1].line, "verdict") == "pass" { return "passed" }
   if @released.has(weighing) { return "released" }
   if @mode == "open" { "waved" } else { none }
 }
 
 fn Day.check(edit self) {
-  poll = send(edit @state, "POLL 0")
-  lines = poll.lines()[1..]
+  (first, second) = (send(edit @state, "POLL 0"), send(edit @state, "POLL 100"))
+  lines = first.lines()[1..] + second.lines()[1..]
   expect lines.size >= @expected.size
   for index, line in lines {
     if index == @expected.size { @expect_weighing() }
@@ -132,7 +216,7 @@ fn Day.check(edit self) {
       @outcomes[index] = @way_out(index + 1) else panic("it got out: {line}")
     }
 
-    expect line.cut_text(" time=").0 == "{@expected[index]} outcome={@outcomes[index]}"
+    expect line.cut_text(" time=").0 == "{@expected[index].line} outcome={@outcomes[index]}"
   }
 
   status = send(edit @state, "STATUS")
@@ -142,22 +226,64 @@ fn Day.check(edit self) {
   expect (field(status, "loop") == "occupied") == (lane == "crossing" or lane == "leaving")
   if field(status, "loop") == "occupied" { expect field(status, "barrier") != "lowering" }
   if lane == "leaving" { expect field(status, "barrier") == "up" }
+  if lane == "approaching" or lane == "crossing" {
+    @coming = @next_turn()
+    expect @coming?.truck == number(status, "truck")
+  }
+
+  expect number(status, "queued") == @sent.size - @admitted + @recalled.size
+  if lane == "empty" { expect number(status, "queued") == 0 }
+  @check_yard()
+}
+
+fn Day.check_yard(edit self) {
+  lines = @parked.sorted().map(weighing => {
+    Expected { truck, crossing, .. } = @expected[weighing - 1]
+    sent = @sent[truck - 1]
+    "\n{weighing} truck={truck} plate={sent.plate} declared={sent.tare + sent.cargo}"
+      + @table.over(crossing)
+  })
+
+  expect send(edit @state, "YARD") == "OK {lines.size}{lines.join("")}"
+}
+
+fn Day.check_actions(edit self, weighing: Int) {
+  lines = @expected[weighing - 1].actions.map(action => "\n{action} time={Moment.epoch()}")
+  expect send(edit @state, "ACTIONS {weighing}") == "OK {lines.size}{lines.join("")}"
+}
+
+fn Day.play(edit self, steps: Int) {
+  for _ in 0..12 { @put_class(random_class()) }
+  for _ in 0..steps {
+    @act()
+    @check()
+  }
+
+  // No truck was lost: each is weighed once the barrier is left open.
+  @mode = "open"
+  expect send(edit @state, "BARRIER open") == "OK"
+  expect send(edit @state, "ADVANCE 86400000") == "OK"
+  @check()
+  expect @admitted == @sent.size and @recalled.is_empty() and @coming is none
+  expect not @outcomes.has("waiting")
+  for weighing in 1..=@expected.size { @check_actions(weighing) }
 }
 
 test "on a random day, every truck is weighed rightly, and only the right ones get out" {
   simulate(() => {
     var day = Day {}
-    for _ in 0..12 { day.put_class(random_class()) }
-    for _ in 0..120 {
-      day.act()
-      day.check()
-    }
+    day.play(150)
+  })
+}
 
-    // No truck was lost: each is weighed once the barrier is left open.
-    day.mode = "open"
-    expect send(edit day.state, "BARRIER open") == "OK"
+test "the same holds on a day that starts with the yard full" {
+  simulate(() => {
+    var day = Day {}
+    day.set_auto_divert(true)
+    for _ in 0..104 { day.add_truck() }
     expect send(edit day.state, "ADVANCE 86400000") == "OK"
     day.check()
-    expect day.truck == day.sent.size and not day.outcomes.has("waiting")
+    expect day.parked.size == 100
+    day.play(30)
   })
 }

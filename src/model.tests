@@ -18,7 +18,7 @@ const whole_speeds: List<Int> = [45, 48, 50, 72, 75, 80, 90, 96, 100, 120, 125, 
 
 fn around(middle: Int, reach: Int) -> Int { middle - reach + Sim.below(2 * reach + 1) }
 
-fn joined(numbers: [Int]) -> Text { numbers.map(n => "{n}").join(",") }
+pub fn joined(numbers: [Int]) -> Text { numbers.map(n => "{n}").join(",") }
 
 fn kmh(tenths: Int) -> Text { "{tenths / 10}.{tenths % 10}" }
 
@@ -171,14 +171,10 @@ pub fn Table.verdict(self, truck: Sent) -> Text {
   if truck.fault() is some(fault) { return "invalid fault={fault} axle_count={truck.axles.size}" }
 
   Timing { spacings, speed, .. } = truck.timing()
-  var groups: List<List<Int>> = []
-  for i, load in truck.axles {
-    if i == 0 or spacings[i - 1] > 1_800 { groups.push([]) }
-    groups[groups.size - 1].push(load)
-  }
-
+  groups = grouped(truck.axles, spacings)
   class = @classes.first_where(class => class.fits(spacings))
-  var findings: List<Text> = class.map(found => found.overloads(groups)) else ["unclassified"]
+  var findings: List<Text> =
+    class.map(found => found.overloads(groups).map(over => over.0)) else ["unclassified"]
   gross = truck.axles.sum()
   if (gross - truck.tare - truck.cargo).abs() > @tolerance { findings.push("misdeclared") }
 
@@ -188,14 +184,31 @@ pub fn Table.verdict(self, truck: Sent) -> Text {
     + "groups={groups.map(group => "{group.size}:{group.sum()}").join(",")} speed={kmh(speed)}"
 }
 
-fn ModelClass.overloads(self, groups: [List<Int>]) -> List<Text> {
-  axles = groups.flat_map(group => group)
-  var findings = List<Text>()
-  if axles.sum() > @gross { findings.push("gross") }
+// The end of a parked truck's line in YARD, given how it crossed.
+pub fn Table.over(self, truck: Sent) -> Text {
+  if truck.fault() is not none { return "" }
+
+  spacings = truck.timing().spacings
+  class = @classes.first_where(class => class.fits(spacings)) else return ""
+  over = class.overloads(grouped(truck.axles, spacings)).map(((name, excess)) => "{name}:{excess}")
+  if over.is_empty() { "" } else { " over={over.join(",")}" }
+}
+
+fn grouped(axles: [Int], spacings: [Int]) -> List<List<Int>> {
+  var groups: List<List<Int>> = []
   for i, load in axles {
-    if load > @axle { findings.push("axle:{i + 1}") }
+    if i == 0 or spacings[i - 1] > 1_800 { groups.push([]) }
+    groups[groups.size - 1].push(load)
   }
 
+  groups
+}
+
+// The name of each limit that's exceeded, and the excess.
+fn ModelClass.overloads(self, groups: [List<Int>]) -> List<(Text, Int)> {
+  axles = groups.flat_map(group => group)
+  var excesses: List<(Text, Int)> = [("gross", axles.sum() - @gross)]
+  for i, load in axles { excesses.push(("axle:{i + 1}", load - @axle)) }
   for i, group in groups {
     limit = match group.size {
       1 => none
@@ -203,8 +216,8 @@ fn ModelClass.overloads(self, groups: [List<Int>]) -> List<Text> {
       else => @tridem
     }
 
-    if limit is some(most) and group.sum() > most { findings.push("group:{i + 1}") }
+    if limit is some(most) { excesses.push(("group:{i + 1}", group.sum() - most)) }
   }
 
-  findings
+  excesses.filter(((_, excess)) => excess > 0)
 }
