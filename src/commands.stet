@@ -1,5 +1,6 @@
 // The requests that write. Each edits a draft of the State, which is dropped if it's rejected.
 import server/rules
+import ./lane { Visit }
 import ./protocol { Command }
 import ./state { database, State }
 import ./units { Name, TruckId, WeighingNumber }
@@ -32,14 +33,19 @@ fn run(edit state: State, command: Command, now: Moment) -> Text {
     state.has_judged_since(old state, state.policy())
   }
 
-  // A truck is the one that a caller sent, and stays as it is unless it's ordered round again.
+  // A truck is the one that a caller sent, and changes only as an order for it says.
   claim if succeeds and (old state).has_valid_lane() {
-    every id: TruckId {
-      if state.visit(id) is some(visit) {
-        match (old state).visit(id) {
-          none => command == :enqueue(visit.truck) and visit.reweigh_of is none
-          some(before) =>
-            visit == before or (command is :reweigh(number) and visit.is_reweigh_of(before, number))
+    every visit: Visit {
+      if state.holds(visit) and not (old state).holds(visit) {
+        match command {
+          :enqueue(truck) => visit.truck == truck
+            and visit.reweigh_of is none
+            and not (old state).has_issued(visit.id)
+          :reweigh(number) =>
+            old state.lane.stage is :waiting(waiting) and visit.is_reweigh_of(waiting.visit, number)
+          :yard_order(number, order) =>
+            (old state.yard).row(number) is some(stay) and order.turns(stay.visit, visit, number)
+          else => false
         }
       }
     }
@@ -69,6 +75,7 @@ fn run(edit state: State, command: Command, now: Moment) -> Text {
           :waved => state.lane.mode is :open
           :reweighed => command == :reweigh(number)
           :diverted => command == :divert(number)
+            or ((old state.weighings).row(number) is none and state.calls_for_diverting(number))
         }
       }
     }

@@ -1,4 +1,6 @@
 // The stored data, and the rules that every change to it has to follow.
+part places
+
 import server/saved_state
 import server/store
 import ./classes { Class }
@@ -69,6 +71,7 @@ pub State is saved_state.Stored {
     if not tx.skips_proof {
       proved require if before.has_valid_classes() { after.has_valid_classes() }
       proved require if before.has_valid_lane() { after.has_valid_lane() }
+      proved require if before.has_each_truck_once() { after.has_each_truck_once() }
     }
   }
 }
@@ -257,17 +260,22 @@ pub fn State.give_order(edit self, number: WeighingNumber, order: Order, now: Mo
 // ## What's proved of the saved data
 
 pub proof fn new_state_is_valid() {
-  claim State().has_valid_classes() and State().has_valid_lane()
+  claim State().has_valid_classes() and State().has_valid_lane() and State().has_each_truck_once()
 }
 
 // What `State.rules` asks, in a form that a claim can state of one part of a change.
 pub spec fn State.follows_from(self, before: State) -> Bool {
   (if before.has_valid_classes() { @has_valid_classes() })
     and (if before.has_valid_lane() { @has_valid_lane() })
+    and (if before.has_each_truck_once() { @has_each_truck_once() })
     and @weighings.sum_change(before.weighings, _ => 1)
       == @lane.weighing_count - before.lane.weighing_count
     and @recordings.has_same_origin(before.recordings)
     and @outcomes.has_same_origin(before.outcomes)
+    and @actions.has_same_origin(before.actions)
+    and (every key: (WeighingNumber, Int) {
+      if before.actions.row(key) is some(row) { @actions.row(key) == row }
+    })
     and every number: WeighingNumber {
       (if before.weighings.row(number) is some(row) { @weighings.row(number) == row })
         and (if before.recordings.row(number) is some(row) { @recordings.row(number) == row })
@@ -287,16 +295,16 @@ spec fn State.has_valid_classes(self) -> Bool {
     }
 }
 
-// No two trucks share an id, the records are numbered from 1 with no gaps, and a truck at the
-// barrier goes by the weighing that's saved.
+// The records are numbered from 1 with no gaps, and a truck at the barrier or in the yard goes by
+// the weighing that's saved.
 pub spec fn State.has_valid_lane(self) -> Bool {
   @lane.is_valid()
     and @lane.weighing_count >= 0
-    and (every id: TruckId {
-      if @queue.row(id) is not none { Int(id) <= @truck_count }
-    })
-    and (if @lane.stage.visit() is some(visit) {
-      Int(visit.id) <= @truck_count and @queue.row(visit.id) is none
+    and (every number: WeighingNumber {
+      if @yard.row(number) is some(stay) {
+        @weighings.row(number)?.weighing.truck == stay.visit.id
+          and @outcomes.row(number) == :diverted
+      }
     })
     and (if @lane.stage is :waiting(waiting) {
       @weighings.row(waiting.weighing.number)?.weighing == waiting.weighing
@@ -346,27 +354,40 @@ pub spec fn State.has_judged_since(self, before: State, policy: Policy) -> Bool 
 spec fn State.has_weighed_own_trucks_since(self, before: State) -> Bool {
   every number: WeighingNumber {
     if before.weighings.row(number) is none and @weighings.row(number) is some(entry) {
-      before.visit(entry.weighing.truck) is some(visit)
-        and entry.weighing.is_of(visit)
-        and @recordings.row(number) is some(recording)
-        and recording.signals == visit.truck.cross()
+      @recordings.row(number) is some(recording) and any visit: Visit {
+        before.holds(visit)
+          and entry.weighing.is_of(visit)
+          and recording.signals == visit.truck.cross()
+      }
     }
   }
 }
 
-// No order has been given, and each truck that has gone was let out by one that stood, or passed.
+// No order has been given. Each truck that has left the lane passed, or went by an order that
+// stood.
 spec fn State.has_obeyed_since(self, before: State) -> Bool {
-  @lane.mode == before.lane.mode and every number: WeighingNumber {
-    (if @lane.stage.is_released(number) { before.lane.stage.is_released(number) })
-      and if before.outcomes.row(number) is none and @outcomes.row(number) is some(outcome) {
-        @lane.mode is not :closed and match outcome {
-          :passed => true
-          :released => before.lane.stage.is_released(number)
-          :waved => @lane.mode is :open
-          :reweighed | :diverted => false
+  @lane.mode == before.lane.mode
+    and @is_auto_diverting == before.is_auto_diverting
+    and every number: WeighingNumber {
+      (if @lane.stage.is_released(number) { before.lane.stage.is_released(number) })
+        and if before.outcomes.row(number) is none and @outcomes.row(number) is some(outcome) {
+          match outcome {
+            :passed => @lane.mode is not :closed
+            :released => @lane.mode is not :closed and before.lane.stage.is_released(number)
+            :waved => @lane.mode is :open
+            :reweighed => false
+            :diverted => before.weighings.row(number) is none and @calls_for_diverting(number)
+          }
         }
-      }
-  }
+    }
+}
+
+// Whether the standing orders are for a truck with that weighing to be parked, if there's room.
+pub spec fn State.calls_for_diverting(self, number: WeighingNumber) -> Bool {
+  @is_auto_diverting
+    and @lane.mode is not :open
+    and @weighings.row(number) is some(entry)
+    and not entry.weighing.verdict.is_pass()
 }
 
 // A truck that was waiting has driven out or is still there. If it was free to go, and the barrier
@@ -377,14 +398,4 @@ pub spec fn State.has_let_go_since(self, before: State, time: Duration) -> Bool 
     and (waiting.weighing.verdict.is_pass() or waiting.is_released or before.lane.mode is :open)
   @outcomes.row(waiting.weighing.number) is some(:passed | :released | :waved)
     or (@lane.stage == before.lane.stage and not (is_free and time >= 3s))
-}
-
-spec fn State.has_no_new_truck_since(self, before: State) -> Bool {
-  every id: TruckId { @visit(id) is none or @visit(id) == before.visit(id) }
-}
-
-// The truck that has that id, if it's in the lane or the queue.
-pub spec fn State.visit(self, id: TruckId) -> Visit? {
-  if @lane.stage.visit() is some(visit) and visit.id == id { return visit }
-  if @queue.row(id) is some(truck) { Visit { id, truck } } else { none }
 }

@@ -2,7 +2,7 @@
 import ./lane { Visit }
 import ./rejection { Rejection }
 import ./trucks { Declaration, Truck }
-import ./units { Kilograms }
+import ./units { Kilograms, WeighingNumber }
 
 // Amendments and reloads in all, in one stay.
 const max_corrections = 100
@@ -15,6 +15,17 @@ pub type Order =
   | reload(axles: List<Kilograms>)  // Replaces what it really weighs.
   | recall                          // Sends it to be weighed again.
   | turnback                        // Refuses it entry for good.
+
+// Whether the order, for the truck that's parked after that weighing, makes the one of the other.
+pub spec fn Order.turns(self, before: Visit, after: Visit, number: WeighingNumber) -> Bool {
+  match self {
+    :amend(declaration) => after == Visit { ..before, truck: Truck { ..before.truck, declaration } }
+    :reload(axles) => axles.size == before.truck.axles.size
+      and after == Visit { ..before, truck: Truck { ..before.truck, axles } }
+    :recall => after.is_reweigh_of(before, number)
+    :turnback => false
+  }
+}
 
 // An order that was accepted.
 pub data Action { taken: Moment, order: Order }

@@ -1,0 +1,57 @@
+// Where each truck is, in the terms that claims use. Nothing here runs.
+part of state
+
+// Whether that truck is queued, recalled, in the lane or parked, just as it's given.
+pub spec fn State.holds(self, visit: Visit) -> Bool {
+  (@queue.row(visit.id) == visit.truck and visit.reweigh_of is none)
+    or (any turn: Int { @recalled.row(turn) == visit })
+    or @lane.stage.visit() == visit
+    or any number: WeighingNumber { @yard.row(number)?.visit == visit }
+}
+
+// Whether that id has been given to a truck, which may since have gone.
+pub spec fn State.has_issued(self, id: TruckId) -> Bool { Int(id) <= @truck_count }
+
+// No truck is in two places, and none has an id that's yet to be issued.
+pub spec fn State.has_each_truck_once(self) -> Bool {
+  (every id: TruckId {
+    if @queue.row(id) is not none { @has_issued(id) }
+  })
+    and (if @lane.stage.visit() is some(visit) { @has_left_queue(visit.id) })
+    and (every turn: Int {
+      if @recalled.row(turn) is some(visit) { @is_off_road(visit.id) }
+    })
+    and (every number: WeighingNumber {
+      if @yard.row(number) is some(stay) { @is_off_road(stay.visit.id) }
+    })
+    and (every first: Int, second: Int {
+      if @recalled.row(first) is some(a) and @recalled.row(second) is some(b) and a.id == b.id {
+        first == second
+      }
+    })
+    and (every first: WeighingNumber, second: WeighingNumber {
+      if @yard.row(first) is some(a) and @yard.row(second) is some(b) and a.visit.id == b.visit.id {
+        first == second
+      }
+    })
+    and every turn: Int, number: WeighingNumber {
+      if @recalled.row(turn) is some(visit) and @yard.row(number) is some(stay) {
+        visit.id != stay.visit.id
+      }
+    }
+}
+
+spec fn State.has_left_queue(self, id: TruckId) -> Bool {
+  @has_issued(id) and @queue.row(id) is none
+}
+
+spec fn State.is_off_road(self, id: TruckId) -> Bool {
+  @has_left_queue(id) and @lane.stage.visit()?.id != id
+}
+
+// No truck has appeared or changed.
+spec fn State.has_no_new_truck_since(self, before: State) -> Bool {
+  every visit: Visit {
+    if @holds(visit) { before.holds(visit) }
+  }
+}
