@@ -4,6 +4,7 @@ import ./lane { Visit }
 import ./protocol { Command }
 import ./state { database, State }
 import ./units { Name, TruckId, WeighingNumber }
+import ./yard { Action }
 
 // Returns the reply, once the change is on disk. package.stet keeps other modules from making a
 // change, so the claims on `run` cover them all.
@@ -51,6 +52,59 @@ fn run(edit state: State, command: Command, now: Moment) -> Text {
     }
   }
 
+  // A truck goes only by the barrier or TURNBACK.
+  claim if succeeds and (old state).has_valid_lane() {
+    every visit: Visit {
+      if (old state).holds(visit) {
+        state.holds_id(visit.id)
+          or state.has_driven_out(visit.id)
+          or (command is :yard_order(number, :turnback)
+            and (old state.yard).row(number)?.visit == visit)
+      }
+    }
+  }
+
+  // A parked truck stays as it is until an order names its weighing.
+  claim if succeeds and (old state).has_valid_lane() {
+    every number: WeighingNumber {
+      if (old state.yard).row(number) is some(stay) {
+        state.yard.row(number) == stay or (command is :yard_order(named, _) and named == number)
+      }
+    }
+  }
+
+  // Each order for the yard is listed, and nothing else is.
+  claim if succeeds {
+    every key: (WeighingNumber, Int) {
+      if command is :yard_order(number, order)
+          and (old state.yard).row(number) is some(stay)
+          and key == (number, stay.correction_count) {
+        state.actions.row(key) == Action { taken: now, order }
+      } else {
+        state.actions.row(key) == (old state.actions).row(key)
+      }
+    }
+  }
+
+  // And it's carried out. A truck that's turned back is nowhere, and its id is never issued again.
+  claim if succeeds and (old state).has_valid_lane() and (old state).has_each_truck_once() {
+    if command is :yard_order(number, order) {
+      (old state.yard).row(number) is some(stay) and match order {
+        :amend(_) | :reload(_) => state.yard.row(number) is some(after)
+          and order.turns(stay.visit, after.visit, number)
+          and after.correction_count == stay.correction_count + 1
+        :recall => state.yard.row(number) is none
+        :turnback => not state.holds_id(stay.visit.id)
+      }
+    }
+  }
+
+  claim if succeeds {
+    every id: TruckId {
+      if (old state).has_issued(id) { state.has_issued(id) }
+    }
+  }
+
   // The barrier's orders are the ones that callers gave.
   claim if succeeds {
     state.lane.mode == if command is :set_mode(mode) { mode } else { old state.lane.mode }
@@ -85,7 +139,8 @@ fn run(edit state: State, command: Command, now: Moment) -> Text {
   claim if succeeds and (old state).has_valid_lane() {
     match command {
       :reweigh(number) => state.outcomes.row(number) == :reweighed
-      :divert(number) => state.outcomes.row(number) == :diverted
+      :divert(number) =>
+        state.outcomes.row(number) == :diverted and state.yard.row(number)?.correction_count == 0
       :release(number) => state.lane.stage.is_released(number)
         or state.outcomes.row(number) is some(:passed | :released | :waved)
       :advance(time) => state.has_let_go_since(old state, time)

@@ -12,7 +12,7 @@ pub spec fn State.holds(self, visit: Visit) -> Bool {
 // Whether that id has been given to a truck, which may since have gone.
 pub spec fn State.has_issued(self, id: TruckId) -> Bool { Int(id) <= @truck_count }
 
-// No truck is in two places, and none has an id that's yet to be issued.
+// No truck is in two places, is back after driving out, or has an id that's yet to be issued.
 pub spec fn State.has_each_truck_once(self) -> Bool {
   (every id: TruckId {
     if @queue.row(id) is not none { @has_issued(id) }
@@ -34,11 +34,24 @@ pub spec fn State.has_each_truck_once(self) -> Bool {
         first == second
       }
     })
-    and every turn: Int, number: WeighingNumber {
+    and (every turn: Int, number: WeighingNumber {
       if @recalled.row(turn) is some(visit) and @yard.row(number) is some(stay) {
         visit.id != stay.visit.id
       }
+    })
+    and every number: WeighingNumber {
+      if @outcomes.row(number) is some(:passed | :released | :waved)
+          and @weighings.row(number) is some(entry) {
+        @is_gone_or_leaving(entry.weighing.truck)
+      }
     }
+}
+
+spec fn State.is_gone_or_leaving(self, id: TruckId) -> Bool {
+  @has_left_queue(id)
+    and (@lane.stage is :leaving(_) or @lane.stage.visit()?.id != id)
+    and (every turn: Int { @recalled.row(turn)?.id != id })
+    and every number: WeighingNumber { @yard.row(number)?.visit.id != id }
 }
 
 spec fn State.has_left_queue(self, id: TruckId) -> Bool {
@@ -53,5 +66,35 @@ spec fn State.is_off_road(self, id: TruckId) -> Bool {
 spec fn State.has_no_new_truck_since(self, before: State) -> Bool {
   every visit: Visit {
     if @holds(visit) { before.holds(visit) }
+  }
+}
+
+// Every truck that was here still is, as it was, unless it has driven out.
+spec fn State.has_lost_no_truck_since(self, before: State) -> Bool {
+  every visit: Visit {
+    if before.holds(visit) { @holds(visit) or @has_driven_out(visit.id) }
+  }
+}
+
+// Whether the barrier has opened for that truck.
+pub spec fn State.has_driven_out(self, id: TruckId) -> Bool {
+  any number: WeighingNumber {
+    @weighings.row(number)?.weighing.truck == id
+      and @outcomes.row(number) is some(:passed | :released | :waved)
+  }
+}
+
+pub spec fn State.holds_id(self, id: TruckId) -> Bool {
+  any visit: Visit { visit.id == id and @holds(visit) }
+}
+
+// The yard has only gained trucks that were weighed since, and has each of those that was diverted.
+spec fn State.has_only_parked_since(self, before: State) -> Bool {
+  every number: WeighingNumber {
+    if before.weighings.row(number) is not none {
+      @yard.row(number) == before.yard.row(number)
+    } else {
+      if @outcomes.row(number) == :diverted { @yard.row(number)?.correction_count == 0 }
+    }
   }
 }

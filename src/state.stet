@@ -71,7 +71,9 @@ pub State is saved_state.Stored {
     if not tx.skips_proof {
       proved require if before.has_valid_classes() { after.has_valid_classes() }
       proved require if before.has_valid_lane() { after.has_valid_lane() }
-      proved require if before.has_each_truck_once() { after.has_each_truck_once() }
+      proved require if before.has_valid_lane() and before.has_each_truck_once() {
+        after.has_each_truck_once()
+      }
     }
   }
 }
@@ -141,6 +143,8 @@ pub fn State.advance(edit self, time: Duration, now: Moment) {
     @has_judged_since(old self, @policy())
       and @has_weighed_own_trucks_since(old self)
       and @has_no_new_truck_since(old self)
+      and @has_lost_no_truck_since(old self)
+      and @has_only_parked_since(old self)
   }
 
   claim @has_let_go_since(old self, time)
@@ -154,6 +158,8 @@ pub fn State.advance(edit self, time: Duration, now: Moment) {
       @has_judged_since(start, policy)
         and @has_weighed_own_trucks_since(start)
         and @has_no_new_truck_since(start)
+        and @has_lost_no_truck_since(start)
+        and @has_only_parked_since(start)
     }
 
     invariant (time_left == time and identical(@lane, start.lane)) or @has_let_go_since(start, time)
@@ -170,6 +176,8 @@ fn State.step(edit self, edit time_left: Duration, policy: Policy, now: Moment) 
     @has_judged_since(old self, policy)
       and @has_weighed_own_trucks_since(old self)
       and @has_no_new_truck_since(old self)
+      and @has_lost_no_truck_since(old self)
+      and @has_only_parked_since(old self)
   }
 
   claim @has_let_go_since(old self, old time_left)
@@ -200,7 +208,9 @@ fn State.should_divert(self, weighing: Weighing) -> Bool {
 
 fn State.admit_next(edit self) {
   claim @follows_from(old self) and @has_obeyed_since(old self)
-  claim if (old self).has_valid_lane() { @has_no_new_truck_since(old self) }
+  claim if (old self).has_valid_lane() {
+    @has_no_new_truck_since(old self) and @has_lost_no_truck_since(old self)
+  }
 
   if @recalled.all().limit(1).to_list() is [(turn, visit)] {
     @recalled.remove(turn)
@@ -242,6 +252,16 @@ fn State.has_room_to_park(self) -> Bool { @yard.size() < max_parked }
 
 // Carries out an order for the truck that's parked after that weighing, and records it.
 pub fn State.give_order(edit self, number: WeighingNumber, order: Order, now: Moment) {
+  // A parked truck can always be recalled or turned back, and corrected until its stay is full.
+  claim if (old self).has_valid_lane() {
+    succeeds
+      == ((old @yard).row(number) is some(stay) and match order {
+        :amend(_) => stay.correction_count < 100
+        :reload(axles) => stay.correction_count < 100 and axles.size == stay.visit.truck.axles.size
+        :recall | :turnback => true
+      })
+  }
+
   if not @weighings.has(number) { fail Rejection.missing }
   stay = @yard.get(number) else fail Rejection.gone
   @actions.insert((number, stay.correction_count), Action { taken: now, order })
@@ -267,7 +287,7 @@ pub proof fn new_state_is_valid() {
 pub spec fn State.follows_from(self, before: State) -> Bool {
   (if before.has_valid_classes() { @has_valid_classes() })
     and (if before.has_valid_lane() { @has_valid_lane() })
-    and (if before.has_each_truck_once() { @has_each_truck_once() })
+    and (if before.has_valid_lane() and before.has_each_truck_once() { @has_each_truck_once() })
     and @weighings.sum_change(before.weighings, _ => 1)
       == @lane.weighing_count - before.lane.weighing_count
     and @recordings.has_same_origin(before.recordings)
