@@ -135,6 +135,14 @@ fn run(edit state: State, command: Command, now: Moment) -> Text {
     }
   }
 
+  // AUTODIVERT is as callers set it, and parks every truck that it's for while there's room.
+  claim if succeeds {
+    state.is_auto_diverting
+      == if command is :set_auto_divert(is_on) { is_on } else { old state.is_auto_diverting }
+  }
+
+  claim if succeeds and (old state).has_valid_lane() { state.has_auto_diverted_since(old state) }
+
   // An order that's accepted is carried out, and a truck that may go does go.
   claim if succeeds and (old state).has_valid_lane() {
     match command {

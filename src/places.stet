@@ -90,7 +90,7 @@ pub spec fn State.holds_id(self, id: TruckId) -> Bool {
 
 // The yard has only gained trucks that were weighed since, and has each of those that was diverted.
 spec fn State.has_only_parked_since(self, before: State) -> Bool {
-  every number: WeighingNumber {
+  @yard.size() >= before.yard.size() and every number: WeighingNumber {
     if before.weighings.row(number) is not none {
       @yard.row(number) == before.yard.row(number)
     } else {

@@ -145,6 +145,7 @@ pub fn State.advance(edit self, time: Duration, now: Moment) {
       and @has_no_new_truck_since(old self)
       and @has_lost_no_truck_since(old self)
       and @has_only_parked_since(old self)
+      and @has_auto_diverted_since(old self)
   }
 
   claim @has_let_go_since(old self, time)
@@ -160,6 +161,7 @@ pub fn State.advance(edit self, time: Duration, now: Moment) {
         and @has_no_new_truck_since(start)
         and @has_lost_no_truck_since(start)
         and @has_only_parked_since(start)
+        and @has_auto_diverted_since(start)
     }
 
     invariant (time_left == time and identical(@lane, start.lane)) or @has_let_go_since(start, time)
@@ -178,6 +180,7 @@ fn State.step(edit self, edit time_left: Duration, policy: Policy, now: Moment) 
       and @has_no_new_truck_since(old self)
       and @has_lost_no_truck_since(old self)
       and @has_only_parked_since(old self)
+      and @has_auto_diverted_since(old self)
   }
 
   claim @has_let_go_since(old self, old time_left)
@@ -213,9 +216,11 @@ fn State.admit_next(edit self) {
   }
 
   if @recalled.all().limit(1).to_list() is [(turn, visit)] {
+    prove @recalled.row(turn) == visit
     @recalled.remove(turn)
     @lane.admit(visit)
   } else if @queue.all().limit(1).to_list() is [(id, truck)] {
+    prove @queue.row(id) == truck
     @queue.remove(id)
     @lane.admit(Visit { id, truck })
   }
@@ -235,6 +240,13 @@ pub fn State.reweigh(edit self, number: WeighingNumber) {
 }
 
 pub fn State.divert(edit self, number: WeighingNumber) {
+  claim if (old self).has_valid_lane() {
+    succeeds
+      == (old @lane.stage is :waiting(waiting)
+        and waiting.weighing.number == number
+        and old @yard.size() < 100)
+  }
+
   visit = @lane.divert(number)
   if not @has_room_to_park() { fail Rejection.full }
   @yard.insert(number, Stay { visit })
@@ -408,6 +420,15 @@ pub spec fn State.calls_for_diverting(self, number: WeighingNumber) -> Bool {
     and @lane.mode is not :open
     and @weighings.row(number) is some(entry)
     and not entry.weighing.verdict.is_pass()
+}
+
+// Each new weighing that those orders are for has been diverted, unless the yard is full.
+pub spec fn State.has_auto_diverted_since(self, before: State) -> Bool {
+  every number: WeighingNumber {
+    if before.weighings.row(number) is none and @calls_for_diverting(number) {
+      @yard.row(number) is not none or @yard.size() >= 100
+    }
+  }
 }
 
 // A truck that was waiting has driven out or is still there. If it was free to go, and the barrier

@@ -129,6 +129,19 @@ fn overloads(measured: Measurement, groups: [Group], limits: Limits) -> List<Ove
       and (every load in measured.axles { load <= limits.axle })
       and every group in groups { is_group_within(group.axle_count, group.load, limits) })
 
+  // Each excess is just what has to come off to reach that limit.
+  claim every overload in result {
+    overload.excess > 0 and match overload.finding {
+      :over_gross => measured.gross - overload.excess == limits.gross
+      :over_axle(number) =>
+        measured.axles.get(number - 1) is some(load) and load - overload.excess == limits.axle
+      :over_group(number) => groups.get(number - 1) is some(group)
+        and is_group_within(group.axle_count, group.load - overload.excess, limits)
+        and not is_group_within(group.axle_count, group.load - overload.excess + 1, limits)
+      :unclassified | :misdeclared => false
+    }
+  }
+
   var found = List<Overload>()
   if measured.gross > limits.gross {
     found.push(Overload { finding: :over_gross, excess: measured.gross - limits.gross })
