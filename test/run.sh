@@ -142,3 +142,26 @@ expect_reply 'WEIGHING 1' 'OK 1 * class=c20000 gross=20000000 * speed=0.1 *'
 expect_listing 'POLL 901' 100 '* fault=reversed axle_count=20 outcome=waved *'
 expect_listing 'SIGNALS 1001' 1322 '[0-9]* *'
 stop_server
+
+# A full yard of the largest trucks behind a full queue, and a stay with the most corrections.
+start_server --data large --manual
+expect_reply 'BARRIER auto' OK
+expect_reply 'AUTODIVERT on' OK
+for id in $(seq 1002 2002); do expect_reply "$truck speed=5" "OK $id"; done
+expect_reply 'ADVANCE 86400000' OK
+for id in $(seq 2003 2102); do expect_reply "$truck speed=5" "OK $id"; done
+expect_listing YARD 100 '* declared=0 over=gross:19999999,axle:1:999999,*,axle:20:999999'
+expect_reply 'DIVERT 1102' 'ERR full'
+
+axles=$(repeat 999999 20)
+for _ in $(seq 100); do expect_reply "RELOAD 1002 axles=$axles" OK; done
+expect_reply 'AMEND 1002 tare=1000000 cargo=1000000' 'ERR full'
+expect_listing 'ACTIONS 1002' 100 "reload axles=$axles time=*"
+
+for number in $(seq 1101 -1 1002); do expect_reply "RECALL $number" OK; done
+expect_reply STATUS 'OK lane=waiting truck=1102 * queued=1100 weighings=1102'
+expect_reply 'BARRIER open' OK
+for _ in 1 2 3 4 5 6; do expect_reply 'ADVANCE 86400000' OK; done
+expect_reply STATUS 'OK lane=empty * queued=0 weighings=2202'
+expect_reply 'WEIGHING 1202' 'OK 1202 truck=1002 plate=B reweigh_of=1002 * gross=19999980 *'
+stop_server
