@@ -171,7 +171,7 @@ fn run(edit state: State, command: Command, now: Moment) -> Text {
     :yard_order(number, order) => state.give_order(number, order, now)
   }
 
-  prove state.follows_from(old state) by { cases command }
+  prove state.follows_from(old state)
   state.advance(0s, now)  // A truck that's now free to move sets off at once.
   reply
 }
