@@ -64,11 +64,13 @@ fn run(edit state: State, command: Command, now: Moment) -> Text {
     }
   }
 
-  // A parked truck stays as it is until an order names its weighing.
+  // Once a weighing has been made, only an order that names it can start, change or end its stay.
   claim if succeeds and (old state).has_valid_lane() {
     every number: WeighingNumber {
-      if (old state.yard).row(number) is some(stay) {
-        state.yard.row(number) == stay or (command is :yard_order(named, _) and named == number)
+      if (old state.weighings).row(number) is not none
+          and state.yard.row(number) != (old state.yard).row(number) {
+        (command == :divert(number) and (old state.outcomes).row(number) is none)
+          or (command is :yard_order(named, _) and named == number)
       }
     }
   }
