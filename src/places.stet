@@ -19,10 +19,10 @@ pub spec fn State.has_each_truck_once(self) -> Bool {
   })
     and (if @lane.stage.visit() is some(visit) { @has_left_queue(visit.id) })
     and (every turn: Int {
-      if @recalled.row(turn) is some(visit) { @is_off_road(visit.id) }
+      if @recalled.row(turn) is some(visit) { @has_left_lane(visit.id) }
     })
     and (every number: WeighingNumber {
-      if @yard.row(number) is some(stay) { @is_off_road(stay.visit.id) }
+      if @yard.row(number) is some(stay) { @has_left_lane(stay.visit.id) }
     })
     and (every first: Int, second: Int {
       if @recalled.row(first) is some(a) and @recalled.row(second) is some(b) and a.id == b.id {
@@ -58,7 +58,7 @@ spec fn State.has_left_queue(self, id: TruckId) -> Bool {
   @has_issued(id) and @queue.row(id) is none
 }
 
-spec fn State.is_off_road(self, id: TruckId) -> Bool {
+spec fn State.has_left_lane(self, id: TruckId) -> Bool {
   @has_left_queue(id) and @lane.stage.visit()?.id != id
 }
 

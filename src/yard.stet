@@ -16,7 +16,7 @@ pub type Order =
   | recall                          // Sends it to be weighed again.
   | turnback                        // Refuses it entry for good.
 
-// Whether the order, for the truck that's parked after that weighing, makes the one of the other.
+// Whether this order turns `before`, which is parked after that weighing, into `after`.
 pub spec fn Order.turns(self, before: Visit, after: Visit, number: WeighingNumber) -> Bool {
   match self {
     :amend(declaration) => after == Visit { ..before, truck: Truck { ..before.truck, declaration } }
