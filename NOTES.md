@@ -14,14 +14,16 @@ None. The owner has settled the earlier ones as they were built, and they're amo
 7. A weighing that a caller has seen is never changed, lost or renumbered.
 8. Every truck is in exactly one place: queued, in the lane, parked, or gone. It goes only by the
    barrier or `TURNBACK`.
-9. A parked truck gets past the barrier only after a new weighing. No earlier pass or release counts.
+9. A parked truck gets past the barrier only after a new weighing. No earlier pass or release
+   counts.
 10. A truck's declaration and load change only by an order that `ACTIONS` lists. No listed action
     ever changes.
 
 ## Other rules
-- Spacing can be fooled, and the owner accepts that, with no new sensor. The strips time a truck only
-  while an axle is between them, so one that changes speed may be put in the wrong class or groups,
-  and pass while it's overloaded (README.md has one). Nothing picks a truck that passed for a reweigh.
+- Spacing can be fooled, and the owner accepts that, with no new sensor. The strips time a truck
+  only while an axle is between them, so one that changes speed may be put in the wrong class or
+  groups, and pass while it's overloaded (README.md has one). Nothing picks a truck that passed for
+  a reweigh.
 - The loop also reports when what's on it stands still, since to two strips a pause between axles
   looks just like a longer wheelbase. Rule 3 depends on that.
 - The loop is one detector, with a coil at the strips and one at the barrier. A truck waits between

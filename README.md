@@ -3,7 +3,8 @@
 A TCP server that plays a drive-over truck scale at a border crossing. You give it vehicle classes
 and scripted trucks. It turns each truck into timed hits on two weighing strips and a presence loop,
 and works out the truck's speed, axle spacing and weights from those alone. The exit barrier opens
-if the truck is within its class's limits and weighs what it declared.
+if the truck is within its class's limits and weighs what it declared. One that isn't can be parked
+in an inspection yard, corrected and weighed again.
 
     queue ──► [ loop: strip 1, strip 2 ] ──► waiting bay ──► [ loop: barrier ] ──► out
                                                    │
@@ -16,6 +17,7 @@ if the truck is within its class's limits and weighs what it declared.
     tmp/main --port 7000
 
 It listens on 127.0.0.1, with no sign-in, and saves everything in `--data DIR` (`data` by default).
+It opens data from before there was a yard, but a build from then can't open this one's.
 The lane runs in real time. With `--manual`, time in the lane passes only by `ADVANCE`.
 
 Connect with a client such as `nc 127.0.0.1 7000`, and type the lines that are marked `>`:
@@ -58,7 +60,7 @@ followed by n lines. Weights are in kg, lengths in mm, speeds in km/h and times 
 | `REWEIGH n` | Sends the truck that's waiting after weighing n round to cross again |
 | `RELEASE n`, `DIVERT n` | Opens the barrier for that truck, or parks it in the yard |
 | `BARRIER auto`, `open`, `closed` | Opens for one truck at a time, for all, or for none. It lowers only once the loop is clear |
-| `AUTODIVERT [on]`, `[off]` | Shows or sets whether a truck that doesn't pass is parked as it clears the loop. It starts off |
+| `AUTODIVERT`, `AUTODIVERT on`, `off` | Shows or sets whether a truck that doesn't pass is parked as it clears the loop. It starts off |
 | `YARD` | Lists the parked trucks, by the weighing after which each was parked |
 | `AMEND n tare=KG cargo=KG` | Replaces the declaration of the truck that's parked after weighing n |
 | `RELOAD n axles=KG,…` | Replaces what its axles really weigh. It has to have as many as before |
@@ -72,8 +74,9 @@ Then the truck drives on. `to` can go as far as the last axle reaching the secon
 the sum of the spacings plus 500.
 
 **A weighing's `verdict`** is one of these. Any truck but a `pass` waits for an operator, and so
-does the queue behind it. With `AUTODIVERT on` it's parked instead, unless at that moment the yard is
-full or the barrier is ordered open. A truck that's already waiting is never parked automatically.
+does the queue behind it. With `AUTODIVERT on` it's parked instead, unless at that moment the yard
+is full or the barrier is ordered open. A truck that's already waiting is never parked
+automatically.
 - `pass`.
 - `hold`, with `findings`: `unclassified`, `misdeclared`, or a limit that it's over, which is
   `gross`, `axle:N` or `group:N`, counting from the front. `groups` gives each one's axles and load.
@@ -113,9 +116,10 @@ or hyphens.
 ## What's proved
 
 **Weights**
-- Each truck in the queue or the lane is as `TRUCK` gave it, or is the reweigh of such a truck.
-- A weighing has the id, plate and declaration of the truck that crossed, and is worked out from that
-  truck's own signals: all of them, once each, and no others.
+- Each truck is as `TRUCK` gave it, but for the declaration or the load that an `AMEND` or a
+  `RELOAD` gave it since. A reweigh or a recall changes only how it's driven.
+- A weighing has the id, plate and declaration of the truck that crossed, and is worked out from
+  that truck's own signals: all of them, once each, and no others.
 - A valid weighing's axles are that truck's axles, in order, and its gross weight is their sum.
 - A truck whose script stops or reverses gets no valid weight. Any other whose script stays on the
   strips is refused one only as `fast` or `unsteady`. That `TRUCK` takes no script which leaves them
@@ -123,32 +127,47 @@ or hyphens.
 - A truck is `fast` or `unsteady` only if its axles' times between the strips show that, with 50
   microseconds allowed on each. One whose times show either gets no valid weight.
 - A truck that crosses at up to 15 km/h with no script gets a valid weight and its exact spacings.
-  Every reweigh is such a crossing, by the same vehicle.
+  Every reweigh or recall is such a crossing, by the same vehicle.
 
 **Verdicts**
 - The classes and the tolerance are just the ones that `CLASS`, `UNCLASS` and `TOLERANCE` left.
 - A valid weighing passes exactly when it's within the tolerance of its declaration, its *measured*
   spacings fit a class, and it's within that class's gross, axle and group limits.
-- Each group is a whole run of axles that were measured at most 1,800 mm apart, and weighs their sum.
+- Each group is a whole run of axles that were measured at most 1,800 mm apart, and weighs their
+  sum.
 - No vehicle can fit two saved classes. A well-formed class is refused only if one could, or if the
   table is full.
 
 **The barrier**
 - No time passes with the loop clear while a truck is on the strips or under the barrier. The
-  barrier never lowers while the loop is occupied, and it's all the way up while a truck is under it.
+  barrier never lowers while the loop is occupied, and it's all the way up while a truck is under
+  it.
 - A truck drives out only if its own weighing passed, `RELEASE` named that weighing, or `BARRIER`
   ordered it open. None sets off while it's ordered closed. A waiting truck that may go does set
   off in any `ADVANCE` of at least the 3 s that the barrier takes.
 - A `RELEASE`, `REWEIGH` or `DIVERT` that's accepted is carried out on the weighing that it names.
 - A truck keeps its weighing for as long as it waits, and that's the one that was saved.
 
+**The yard**
+- Every truck is in just one place: queued, recalled, in the lane, parked or gone. It goes only by
+  the barrier or `TURNBACK`, and then never comes back.
+- A parked truck stays as it is until an order names its weighing, which is `diverted` for ever. It
+  can reach the barrier only by crossing for a new weighing, and no earlier pass or release counts.
+- `DIVERT` parks a waiting truck exactly when fewer than 100 are parked. Otherwise a truck is parked
+  only as it's weighed, if it didn't pass, `AUTODIVERT` is on and the barrier isn't ordered open.
+  Every such truck is parked, unless the yard is full.
+- A parked truck can always be recalled or turned back. It can be amended, or reloaded with as many
+  axles, exactly until it has had 100 of those in that stay.
+- Each such order that's accepted is carried out, and is saved as an action of that weighing.
+  Nothing else is saved as one.
+
 **Records**
 - Weighings are numbered from 1 with no gaps. Each is saved with the truck's signals, and is the
   verdict on them by the classes and the tolerance of that time.
 - A weighing has an outcome exactly when its truck is no longer waiting. It's `passed` only for a
-  pass, and any other outcome had the order that it names.
-- No change edits or removes a saved weighing, its signals or its outcome, or leaves a weighing
-  unrecorded. That's also checked on every change, which isn't saved if it fails.
+  pass, and any other outcome had the order that it names, which for `diverted` may be `AUTODIVERT`.
+- No change edits or removes a saved weighing, its signals, its outcome or its actions, or leaves a
+  weighing unrecorded. That's also checked on every change, which isn't saved if it fails.
 
 ## Where the proofs stop
 
@@ -160,8 +179,9 @@ or hyphens.
       TRUCK A tare=14000 cargo=26000 axles=6000,7000,9000,9000,9000 spacings=3600,5700,1310,1310 speed=5
 
   the truck is held for `group:3`. With `script=to:9800,speed:3,to:10610,speed:5`, a gap of 1,310 mm
-  is measured as 1,850, which splits the tridem, and it passes. A reweigh finds it out.
-  It needn't be deliberate: slowing once from 10 to 9.1 km/h can turn 1,790 mm into 1,851.
+  is measured as 1,850, which splits the tridem, and it passes. It needn't be deliberate: slowing
+  once from 10 to 9.1 km/h can turn 1,790 mm into 1,851. A reweigh would find it out, but nothing
+  picks a truck that passed for a reweigh. The owner accepts this limit.
 - They begin at a parsed request, or a tick of the clock, and end at the saved data. They don't
   cover the text of a reply.
 - They start from an empty data folder, and trust the store to give back what it was given. Few of
@@ -175,18 +195,23 @@ or hyphens.
   invalid weighing.
 - That the barrier comes down again after a truck, and that short steps of time add up, as the
   clock's ticks have to.
-- Which `findings` a hold lists, the `class` that's named, and that the queue keeps its order and
-  loses no truck.
-- The protocol, callers who act at once, keeping time, and that a weighing which a caller has seen
-  survives a crash or a power failure.
+- Which `findings` a hold lists, and the `class` that's named. Which class and limits `over` goes
+  by, though each excess is proved exact for its limit.
+- That queued and recalled trucks take their turns in order, and that `ACTIONS` lists the oldest
+  first.
+- That data from before there was a yard still opens.
+- The protocol, callers who act at once, keeping time, and that a weighing which a caller has seen,
+  the yard and its actions survive a crash or a power failure.
 
 src/commands.tests plays random days, with changing classes and trucks of two to seven axles that
-stop, reverse and change speed. It compares every weighing with the model in src/model.tests.
+stop, reverse and change speed, and are parked, corrected and recalled. It compares every weighing,
+the yard and the actions with the model in src/model.tests.
 
 ## The code
 
 In src/, a truck (trucks.stet) makes signals (sensors.stet), which scale.stet measures, and
-verdicts.stet judges by classes.stet and groups.stet. lane.stet joins those to barrier.stet, and
-state.stet saves it all. None of them waits or reads a clock. talk.stet passes requests from
-protocol.stet to commands.stet and queries.stet, and realtime.stet moves the lane. Every change goes
-through commands.stet. accuracy.stet has the proofs that tie the scale's readings to the real truck.
+verdicts.stet judges by classes.stet and groups.stet. lane.stet joins those to barrier.stet,
+yard.stet has a parked truck's stay, and state.stet saves it all. None of them waits or reads a
+clock. talk.stet passes requests from protocol.stet to commands.stet and queries.stet, and
+realtime.stet moves the lane. Every change goes through commands.stet. accuracy.stet has the proofs
+that tie the scale's readings to the real truck, and places.stet has the terms for where a truck is.
