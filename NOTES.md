@@ -18,6 +18,9 @@ None. The owner has settled the earlier ones as they were built, and they're amo
    counts.
 10. A truck's declaration and load change only by an order that `ACTIONS` lists. No listed action
     ever changes.
+11. A truck that's turned back before its first weighing is never weighed and never gets past the
+    barrier, and its id is never given again.
+12. When a truck is turned back, every other truck keeps its turn.
 
 ## Other rules
 - Spacing can be fooled, and the owner accepts that, with no new sensor. The strips time a truck
@@ -46,8 +49,12 @@ None. The owner has settled the earlier ones as they were built, and they're amo
   passed can be reweighed or diverted too, until it sets off.
 - A release stands until its truck has gone, or is reweighed or diverted. `BARRIER closed` only
   delays it.
-- Orders are only for a truck that's waiting or parked. One whose script takes hours holds the lane
-  for that long, unless a caller sends `ADVANCE`.
+- `TURNBACK truck=ID` is the only order for a truck that isn't waiting or parked. One whose script
+  takes hours holds the lane for that long, unless a caller turns it back or sends `ADVANCE`.
+- A truck that's turned back on the strips is off the loop at once, and its signals are thrown away.
+  A barrier that was up only because the loop was occupied then starts to lower.
+- `TURNBACK truck=ID` works whatever the barrier's order. A further word is `ERR args`, even if it's
+  a second `truck=` or the id is bad too. An id with a sign, or of 2^63 or more, is `ERR bad truck`.
 - `AUTODIVERT` parks invalid weighings' trucks as well as held ones, and works while the barrier is
   ordered closed. A truck that it couldn't park stays waiting, even once a place is free.
 - `REWEIGH` keeps its truck in the lane, so that one goes ahead of the recalled trucks too.
