@@ -164,6 +164,7 @@ fn run(edit state: State, command: Command, now: Moment) -> Text {
     :remove_class(name) => state.remove_class(name)
     :set_tolerance(weight) => state.tolerance = weight
     :enqueue(truck) => reply.add(" {state.enqueue(truck)}")
+    :turn_back(id) => state.turn_back(id)
     :advance(time) => state.advance(time, now)
     :reweigh(number) => state.reweigh(number)
     :release(number) => state.release(number)

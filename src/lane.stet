@@ -262,6 +262,18 @@ pub fn Lane.divert(edit self, number: WeighingNumber) -> Visit {
   visit
 }
 
+// Returns false unless that truck is here, on its way to its first weighing.
+pub fn Lane.turn_back(edit self, id: TruckId) -> Bool {
+  :approaching(visit) | :crossing(visit) = @stage else return false
+  if visit.id != id or visit.reweigh_of is not none { return false }
+
+  @stage = :empty
+  @countdown = none
+  @upcoming = []
+  @scale = Scale()  // Or the axles that it has heard would be taken for the next truck's.
+  true
+}
+
 // An order names a weighing, so that one that comes late can't be applied to the next truck.
 fn Lane.waiting_after(self, number: WeighingNumber) -> Waiting {
   if not (1 <= Int(number) <= @weighing_count) { fail Rejection.missing }

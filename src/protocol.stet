@@ -4,7 +4,7 @@ import ./fields { Fields, parse_list }
 import ./lane { Mode }
 import ./rejection { Rejection }
 import ./trucks { Declaration, max_steps, Pause, Position, Step, Truck }
-import ./units { Kilograms, Kmh, max_axles, Name, Spacing, Speed, WeighingNumber }
+import ./units { Kilograms, Kmh, max_axles, Name, Spacing, Speed, TruckId, WeighingNumber }
 import ./yard { Order }
 
 // How far one command may move the lane's clock.
@@ -28,6 +28,7 @@ pub type Command =
   | remove_class(Name)
   | set_tolerance(Kilograms)
   | enqueue(Truck)
+  | turn_back(TruckId)
   | advance(Advance)
   | reweigh(WeighingNumber)
   | release(WeighingNumber)
@@ -64,7 +65,7 @@ pub fn parse(line: [u8]) -> Request {
     ["AMEND", number, ..] => :command(:yard_order(parse_number(number), parse_amend(words[2..])))
     ["RELOAD", number, ..] => :command(:yard_order(parse_number(number), parse_reload(words[2..])))
     ["RECALL", number] => :command(:yard_order(parse_number(number), :recall))
-    ["TURNBACK", number] => :command(:yard_order(parse_number(number), :turnback))
+    ["TURNBACK", word] => :command(parse_turnback(word))
     ["ACTIONS", number] => :query(:actions(parse_number(number)))
     [word, ..] if is_command(word) => fail Rejection.args
     else => fail Rejection.unknown
@@ -81,6 +82,12 @@ fn parse_name(word: Str) -> Name { Name.of(word) else fail Rejection.bad("name")
 
 fn parse_number(word: Str) -> WeighingNumber {
   WeighingNumber(word.parse_digits(10) else fail Rejection.bad("number"))
+}
+
+// The word is an unweighed truck's id, or the number of a parked truck's weighing.
+fn parse_turnback(word: Str) -> Command {
+  id = word.strip_prefix("truck=") else return :yard_order(parse_number(word), :turnback)
+  :turn_back(TruckId(id.parse_digits(10) else fail Rejection.bad("truck")))
 }
 
 fn parse_advance(text: Str) -> Advance? { Advance.of(Duration.from_ms(try text.parse_digits(10))) }

@@ -5,9 +5,9 @@ pub type Rejection =
   | unknown               // There's no such command.
   | args                  // It has too many or too few words, or a field that it doesn't take.
   | bad(field: Text)      // This argument is left out, repeated, malformed or out of range.
-  | missing               // There's no such class or weighing.
+  | missing               // There's no such class, truck or weighing.
   | overlap(class: Name)  // A vehicle could fit both the new class and this one.
-  | gone                  // That weighing's truck isn't where the order needs it to be.
+  | gone                  // The truck isn't where the order needs it to be.
   | closed                // The barrier has been ordered closed.
   | full                  // The class table, the queue, the yard or a stay can take no more.
 

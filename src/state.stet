@@ -256,6 +256,15 @@ pub fn State.divert(edit self, number: WeighingNumber) {
 // The outcome is recorded when the truck drives out, since until then it can still be held.
 pub fn State.release(edit self, number: WeighingNumber) { @lane.release(number) }
 
+// Takes out a truck that hasn't had its first weighing. Nothing is recorded.
+pub fn State.turn_back(edit self, id: TruckId) {
+  if @queue.has(id) {
+    @queue.remove(id)
+  } else if not @lane.turn_back(id) {
+    fail if 1 <= Int(id) <= @truck_count { Rejection.gone } else { Rejection.missing }
+  }
+}
+
 pub fn State.set_mode(edit self, mode: Mode) { @lane.set_mode(mode) }
 
 // ## The yard
