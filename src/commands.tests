@@ -42,10 +42,11 @@ type Day {
   mode: Text = "auto",
   released: Set<Int> = Set(),
   is_auto_diverting: Bool = false,
-  admitted: Int = 0,     // How many trucks have left the queue.
+  queue: List<Int> = [],
   coming: Turn? = none,  // It's in the lane, and is yet to be weighed.
   recalled: List<Turn> = [],
-  parked: List<Int> = [],  // By their weighings.
+  parked: List<Int> = [],       // By their weighings.
+  turned_back: List<Int> = [],  // Before they were weighed.
   expected: List<Expected> = [],
   outcomes: List<Text> = [],
 }
@@ -53,6 +54,24 @@ type Day {
 fn Day.add_truck(edit self) {
   @sent.push(random_truck("T{@sent.size + 1}"))
   expect send(edit @state, @sent[@sent.size - 1].request()) == "OK {@sent.size}"
+  @queue.push(@sent.size)
+}
+
+// It's often about the truck that's coming, but may name any truck, or none.
+fn Day.turn_back(edit self) {
+  any_id = Sim.below(@sent.size + 2)
+  id = if Sim.below(3) == 0 { @coming?.truck else any_id } else { any_id }
+  reply = send(edit @state, "TURNBACK truck={id}")
+  if not (1 <= id <= @sent.size) {
+    expect reply == "ERR missing"
+  } else if @turned_back.has(id) or @expected.any(weighing => weighing.truck == id) {
+    expect reply == "ERR gone"
+  } else {
+    expect reply == "OK"
+    @turned_back.push(id)
+    @queue.retain(other => other != id)
+    if @coming?.truck == id { @coming = none }
+  }
 }
 
 fn Day.set_auto_divert(edit self, is_on: Bool) {
@@ -154,7 +173,7 @@ fn Day.give_yard_order(edit self, order: Str) {
 }
 
 fn Day.act(edit self) {
-  match Sim.below(25) {
+  match Sim.below(26) {
     0..=2 => @add_truck()
     3 => {
       @mode = sim.one_of(["auto", "auto", "open", "closed"])
@@ -170,6 +189,7 @@ fn Day.act(edit self) {
     }
     10..=13 => @give_yard_order(sim.one_of(["AMEND", "RELOAD", "RECALL", "RECALL", "TURNBACK"]))
     14 => @set_auto_divert(Sim.below(3) == 0)
+    15 => @turn_back()
     else => expect send(edit @state, "ADVANCE {Sim.below(sim.one_of([5_000, 30_000]))}") == "OK"
   }
 }
@@ -178,8 +198,7 @@ fn Day.act(edit self) {
 fn Day.next_turn(edit self) -> Turn {
   if @coming.take() is some(turn) { return turn }
   if not @recalled.is_empty() { return @recalled.remove(0) }
-  @admitted += 1
-  Turn { truck: @admitted }
+  Turn { truck: @queue.remove(0) }
 }
 
 // A truck is weighed by the table as it is now, and parked by the orders that stand now.
@@ -231,7 +250,7 @@ fn Day.check(edit self) {
     expect @coming?.truck == number(status, "truck")
   }
 
-  expect number(status, "queued") == @sent.size - @admitted + @recalled.size
+  expect number(status, "queued") == @queue.size + @recalled.size
   if lane == "empty" { expect number(status, "queued") == 0 }
   @check_yard()
 }
@@ -259,13 +278,17 @@ fn Day.play(edit self, steps: Int) {
     @check()
   }
 
-  // No truck was lost: each is weighed once the barrier is left open.
+  // No truck was lost: each that wasn't turned back is weighed once the barrier is left open.
   @mode = "open"
   expect send(edit @state, "BARRIER open") == "OK"
   expect send(edit @state, "ADVANCE 86400000") == "OK"
   @check()
-  expect @admitted == @sent.size and @recalled.is_empty() and @coming is none
+  expect @queue.is_empty() and @recalled.is_empty() and @coming is none
   expect not @outcomes.has("waiting")
+  for id in 1..=@sent.size {
+    expect @expected.any(weighing => weighing.truck == id) != @turned_back.has(id)
+  }
+
   for weighing in 1..=@expected.size { @check_actions(weighing) }
 }
 
