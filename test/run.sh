@@ -117,6 +117,9 @@ expect_reply 'WEIGHING 2' "OK 2 truck=2 plate=B $held speed=5.0 outcome=waiting 
 expect_reply YARD 'OK 0'
 expect_reply 'ACTIONS 1' 'OK 0'
 expect_reply 'RECALL 1' 'ERR gone'
+expect_reply 'TURNBACK truck=1' 'ERR gone'
+expect_reply 'TURNBACK truck=2' 'ERR gone'
+expect_reply 'TURNBACK truck=3' 'ERR missing'
 expect_reply AUTODIVERT 'OK off'
 expect_reply 'DIVERT 2' OK
 expect_listing YARD 1 '2 truck=2 plate=B declared=42000 over=gross:2000,group:3:3000'
@@ -164,4 +167,16 @@ expect_reply 'BARRIER open' OK
 for _ in 1 2 3 4 5 6; do expect_reply 'ADVANCE 86400000' OK; done
 expect_reply STATUS 'OK lane=empty * queued=0 weighings=2202'
 expect_reply 'WEIGHING 1202' 'OK 1202 truck=1002 plate=B reweigh_of=1002 * gross=19999980 *'
+stop_server
+
+# A full queue of the largest trucks is turned back, but for its last. The first is on the strips.
+start_server --data large --manual
+for id in $(seq 2103 3103); do expect_reply "$truck speed=200 script=$script" "OK $id"; done
+expect_reply 'ADVANCE 200000' OK
+expect_reply STATUS 'OK lane=crossing truck=2103 loop=occupied * queued=1000 weighings=2202'
+for id in $(seq 2600 3102) $(seq 2103 2599); do expect_reply "TURNBACK truck=$id" OK; done
+expect_reply STATUS 'OK lane=approaching truck=3103 loop=clear * queued=0 weighings=2202'
+expect_reply 'ADVANCE 86400000' OK
+expect_listing 'POLL 2202' 1 '2203 truck=3103 * axle_count=20 outcome=waved *'
+expect_listing 'SIGNALS 2203' 1322 '[0-9]* *'
 stop_server
