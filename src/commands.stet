@@ -60,6 +60,7 @@ fn run(edit state: State, command: Command, now: Moment) -> Text {
           or state.has_driven_out(visit.id)
           or (command is :yard_order(number, :turnback)
             and (old state.yard).row(number)?.visit == visit)
+          or command == :turn_back(visit.id)
       }
     }
   }
@@ -101,9 +102,23 @@ fn run(edit state: State, command: Command, now: Moment) -> Text {
     }
   }
 
+  // One that's turned back by its id is nowhere too, and has no weighing.
+  claim if succeeds and (old state).has_valid_lane() and (old state).has_each_truck_once() {
+    if command is :turn_back(id) { state.is_gone(id) and not state.has_weighed(id) }
+  }
+
   claim if succeeds {
     every id: TruckId {
       if (old state).has_issued(id) { state.has_issued(id) }
+    }
+  }
+
+  // A truck that's gone stays gone, and is never weighed after that.
+  claim if succeeds and (old state).has_valid_lane() {
+    every id: TruckId {
+      if (old state).is_gone(id) {
+        state.is_gone(id) and state.has_weighed(id) == (old state).has_weighed(id)
+      }
     }
   }
 

@@ -68,6 +68,11 @@ pub spec fn Stage.is_released(self, number: WeighingNumber) -> Bool {
   self is :waiting(waiting) and waiting.weighing.number == number and waiting.is_released
 }
 
+// Whether that truck is in the lane, on its way to its first weighing.
+pub spec fn Stage.is_first_crossing(self, id: TruckId) -> Bool {
+  self is :approaching(visit) | :crossing(visit) and visit.id == id and visit.reweigh_of is none
+}
+
 // What became of a truck after a weighing.
 pub type Outcome =
   | passed     // It drove out, since it passed.
@@ -143,8 +148,9 @@ pub type Lane {
 
   claim every method except [step] { @weighing_count == old @weighing_count }
 
-  // No truck takes another's place, or leaves the lane but by the barrier or the side road.
-  claim every method except [admit, reweigh, divert] {
+  // No truck takes another's place, or leaves the lane but by the barrier, the side road or being
+  // turned back.
+  claim every method except [admit, reweigh, divert, turn_back] {
     @stage.visit() == (old @stage).visit() or (old @stage is :leaving(_) and @stage is :empty)
   }
 
@@ -264,6 +270,13 @@ pub fn Lane.divert(edit self, number: WeighingNumber) -> Visit {
 
 // Returns false unless that truck is here, on its way to its first weighing.
 pub fn Lane.turn_back(edit self, id: TruckId) -> Bool {
+  claim result == (old @stage).is_first_crossing(id)
+  claim if result {
+    @stage is :empty and not @is_loop_occupied()
+  } else {
+    identical(self, old self)
+  }
+
   :approaching(visit) | :crossing(visit) = @stage else return false
   if visit.id != id or visit.reweigh_of is not none { return false }
 

@@ -39,10 +39,30 @@ pub spec fn State.has_each_truck_once(self) -> Bool {
         visit.id != stay.visit.id
       }
     })
+    and @knows_who_was_weighed()
     and every number: WeighingNumber {
       if @outcomes.row(number) is some(:passed | :released | :waved)
           and @weighings.row(number) is some(entry) {
         @is_gone_or_leaving(entry.weighing.truck)
+      }
+    }
+}
+
+// A truck that has a weighing is never taken for a new one, and one that's sent round has the
+// weighing that it names.
+spec fn State.knows_who_was_weighed(self) -> Bool {
+  (every number: WeighingNumber {
+    if @weighings.row(number) is some(entry) {
+      @has_left_queue(entry.weighing.truck)
+        and not @lane.stage.is_first_crossing(entry.weighing.truck)
+    }
+  })
+    and (if @lane.stage.visit() is some(visit) and visit.reweigh_of is some(number) {
+      @weighings.row(number)?.weighing.truck == visit.id
+    })
+    and every turn: Int {
+      if @recalled.row(turn) is some(visit) {
+        visit.reweigh_of is some(number) and @weighings.row(number)?.weighing.truck == visit.id
       }
     }
 }
@@ -86,6 +106,12 @@ pub spec fn State.has_driven_out(self, id: TruckId) -> Bool {
 
 pub spec fn State.holds_id(self, id: TruckId) -> Bool {
   any visit: Visit { visit.id == id and @holds(visit) }
+}
+
+pub spec fn State.is_gone(self, id: TruckId) -> Bool { @has_issued(id) and not @holds_id(id) }
+
+pub spec fn State.has_weighed(self, id: TruckId) -> Bool {
+  any number: WeighingNumber { @weighings.row(number)?.weighing.truck == id }
 }
 
 // The yard has only gained trucks that were weighed since, and has each of those that was diverted.

@@ -258,6 +258,18 @@ pub fn State.release(edit self, number: WeighingNumber) { @lane.release(number) 
 
 // Takes out a truck that hasn't had its first weighing. Nothing is recorded.
 pub fn State.turn_back(edit self, id: TruckId) {
+  claim if (old self).has_valid_lane() and (old self).has_each_truck_once() {
+    succeeds == ((old self).holds_id(id) and not (old self).has_weighed(id))
+  }
+
+  // Every other truck stays just where it was.
+  claim identical(self, State { ..old self, queue: @queue, lane: @lane })
+  claim identical(@lane, old @lane) or (old @lane.stage).visit()?.id == id
+  claim every other: TruckId {
+    if other != id { @queue.row(other) == (old @queue).row(other) }
+  }
+
+  prove if @queue.row(id) is some(truck) { @holds(Visit { id, truck }) }
   if @queue.has(id) {
     @queue.remove(id)
   } else if not @lane.turn_back(id) {
