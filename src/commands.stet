@@ -122,6 +122,23 @@ fn run(edit state: State, command: Command, now: Moment) -> Text {
     }
   }
 
+  // Any other truck keeps its turn, until all that go before it have had theirs.
+  claim if succeeds {
+    every id: TruckId {
+      if (old state.queue).row(id) is some(truck) and command != :turn_back(id) {
+        state.queue.row(id) == truck or state.is_past_queued(id)
+      }
+    }
+  }
+
+  claim if succeeds {
+    every turn: Int {
+      if (old state.recalled).row(turn) is some(visit) {
+        state.recalled.row(turn) == visit or state.is_past_recalled(turn)
+      }
+    }
+  }
+
   // The barrier's orders are the ones that callers gave.
   claim if succeeds {
     state.lane.mode == if command is :set_mode(mode) { mode } else { old state.lane.mode }

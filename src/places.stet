@@ -96,6 +96,30 @@ spec fn State.has_lost_no_truck_since(self, before: State) -> Bool {
   }
 }
 
+// The trucks that have left the queue since, or the line of recalled ones, were those at its front.
+// None has left the queue ahead of a recalled one.
+spec fn State.has_kept_turns_since(self, before: State) -> Bool {
+  (every id: TruckId {
+    @queue.row(id) == before.queue.row(id) or @is_past_queued(id)
+  })
+    and every turn: Int {
+      @recalled.row(turn) == before.recalled.row(turn) or @is_past_recalled(turn)
+    }
+}
+
+// Neither that truck nor any that goes before it is still queued or recalled.
+pub spec fn State.is_past_queued(self, id: TruckId) -> Bool {
+  (every earlier: TruckId {
+    if Int(earlier) <= Int(id) { @queue.row(earlier) is none }
+  }) and every turn: Int { @recalled.row(turn) is none }
+}
+
+pub spec fn State.is_past_recalled(self, turn: Int) -> Bool {
+  every earlier: Int {
+    if earlier <= turn { @recalled.row(earlier) is none }
+  }
+}
+
 // Whether the barrier has opened for that truck.
 pub spec fn State.has_driven_out(self, id: TruckId) -> Bool {
   any number: WeighingNumber {

@@ -149,6 +149,7 @@ pub fn State.advance(edit self, time: Duration, now: Moment) {
   }
 
   claim @has_let_go_since(old self, time)
+  claim @has_kept_turns_since(old self)
 
   policy = @policy()
   var time_left = time
@@ -165,6 +166,7 @@ pub fn State.advance(edit self, time: Duration, now: Moment) {
     }
 
     invariant (time_left == time and identical(@lane, start.lane)) or @has_let_go_since(start, time)
+    invariant @has_kept_turns_since(start)
 
     if @lane.stage is :empty { @admit_next() }
     if not @step(edit time_left, policy, now) { return }
@@ -214,6 +216,8 @@ fn State.admit_next(edit self) {
   claim if (old self).has_valid_lane() {
     @has_no_new_truck_since(old self) and @has_lost_no_truck_since(old self)
   }
+
+  claim @has_kept_turns_since(old self)
 
   if @recalled.all().limit(1).to_list() is [(turn, visit)] {
     prove @recalled.row(turn) == visit
