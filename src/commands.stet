@@ -15,6 +15,12 @@ pub fn apply(command: Command) -> Text {
 fn run(edit state: State, command: Command, now: Moment) -> Text {
   claim if succeeds { state.follows_from(old state) }
 
+  // That includes this, but the proof of `State.rules` doesn't always find it there.
+  claim if succeeds {
+    state.weighings.sum_change(old state.weighings, _ => 1)
+      == state.lane.weighing_count - old state.lane.weighing_count
+  }
+
   // Trucks are judged by the classes and the tolerance that callers gave.
   claim if succeeds {
     state.tolerance == if command is :set_tolerance(weight) { weight } else { old state.tolerance }
@@ -113,14 +119,8 @@ fn run(edit state: State, command: Command, now: Moment) -> Text {
     }
   }
 
-  // A truck that's gone stays gone, and is never weighed after that.
-  claim if succeeds and (old state).has_valid_lane() {
-    every id: TruckId {
-      if (old state).is_gone(id) {
-        state.is_gone(id) and state.has_weighed(id) == (old state).has_weighed(id)
-      }
-    }
-  }
+  // A truck that's gone stays gone, and one that had no weighing never gets one.
+  claim if succeeds and (old state).has_valid_lane() { state.has_kept_gone_since(old state) }
 
   // Any other truck keeps its turn, until all that go before it have had theirs.
   claim if succeeds {
@@ -207,6 +207,7 @@ fn run(edit state: State, command: Command, now: Moment) -> Text {
   }
 
   prove state.follows_from(old state)
+  prove if (old state).has_valid_lane() { state.has_kept_gone_since(old state) }
   state.advance(0s, now)  // A truck that's now free to move sets off at once.
   reply
 }

@@ -109,12 +109,16 @@ spec fn State.has_kept_turns_since(self, before: State) -> Bool {
 
 // Neither that truck nor any that goes before it is still queued or recalled.
 pub spec fn State.is_past_queued(self, id: TruckId) -> Bool {
+  opaque
+
   (every earlier: TruckId {
     if Int(earlier) <= Int(id) { @queue.row(earlier) is none }
   }) and every turn: Int { @recalled.row(turn) is none }
 }
 
 pub spec fn State.is_past_recalled(self, turn: Int) -> Bool {
+  opaque
+
   every earlier: Int {
     if earlier <= turn { @recalled.row(earlier) is none }
   }
@@ -136,6 +140,13 @@ pub spec fn State.is_gone(self, id: TruckId) -> Bool { @has_issued(id) and not @
 
 pub spec fn State.has_weighed(self, id: TruckId) -> Bool {
   any number: WeighingNumber { @weighings.row(number)?.weighing.truck == id }
+}
+
+// No truck that was gone is back, or has been given its first weighing.
+pub spec fn State.has_kept_gone_since(self, before: State) -> Bool {
+  every id: TruckId {
+    if before.is_gone(id) { @is_gone(id) and @has_weighed(id) == before.has_weighed(id) }
+  }
 }
 
 // The yard has only gained trucks that were weighed since, and has each of those that was diverted.

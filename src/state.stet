@@ -150,6 +150,7 @@ pub fn State.advance(edit self, time: Duration, now: Moment) {
 
   claim @has_let_go_since(old self, time)
   claim @has_kept_turns_since(old self)
+  claim if (old self).has_valid_lane() { @has_kept_gone_since(old self) }
 
   policy = @policy()
   var time_left = time
