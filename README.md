@@ -53,6 +53,7 @@ followed by n lines. Weights are in kg, lengths in mm, speeds in km/h and times 
 | `UNCLASS name`, `CLASSES` | Removes a class, or lists them |
 | `TOLERANCE [KG]` | Shows or sets how far the gross weight may be from the declared tare plus cargo |
 | `TRUCK plate tare=KG cargo=KG axles=KG,… spacings=MM,… speed=KMH [script=STEP,…]` | Queues a truck, and replies with its id. `tare` and `cargo` are what it declares, and `axles` is what it really weighs |
+| `TURNBACK truck=ID` | Takes out a truck that hasn't had its first weighing, for good, whether it's queued, driving up or on the strips |
 | `ADVANCE MS` | Moves the lane ahead, by up to a day |
 | `STATUS` | Shows the lane, the loop and the barrier |
 | `WEIGHING n`, `POLL n` | Shows weighing n, or lists up to 100 that came after it |
@@ -98,12 +99,16 @@ It's left out if nothing is over, no class fits, or the weighing is invalid.
 queue. Until then they count in `queued`, but not toward its limit. Each keeps its id and crosses as
 a reweigh does, and may be held and parked again. The earlier weighing stays `diverted`.
 
+**A truck that's turned back by its id** gets no weighing, uses up no weighing's number, and isn't
+listed by `YARD` or `ACTIONS`. Its place in the queue is free at once. If it was in the lane, the
+next truck enters as it would any empty lane, with its full time to drive up.
+
 | `ERR` | Why |
 |-|-|
 | `args`, `bad FIELD` | The words don't fit the command, or that one is left out, repeated or out of range |
-| `missing` | There's no such class or weighing |
+| `missing` | There's no such class or weighing, or no truck was given that id |
 | `overlap NAME` | A vehicle could fit both this class and that one |
-| `gone` | That weighing's truck is no longer waiting. For an order to the yard, it isn't parked after that very weighing |
+| `gone` | That weighing's truck is no longer waiting. For an order to the yard, it isn't parked after that very weighing. For `TURNBACK truck=ID`, it has had a weighing or is already turned back |
 | `closed` | A truck can't be released while the barrier is ordered closed |
 | `full` | There are already 200 classes, 1,000 queued trucks or 100 parked ones, or this stay has had 100 amendments and reloads |
 | `unknown`, `long`, `busy` | It isn't a command, it's too long, or there are too many connections. The connection is closed |
@@ -147,6 +152,13 @@ or hyphens.
   off in any `ADVANCE` of at least the 3 s that the barrier takes.
 - A `RELEASE`, `REWEIGH` or `DIVERT` that's accepted is carried out on the weighing that it names.
 - A truck keeps its weighing for as long as it waits, and that's the one that was saved.
+
+**The queue**
+- `TURNBACK truck=ID` is accepted exactly when that truck is still here and has no weighing. It's
+  then gone: it never gets a weighing or reaches the barrier, and its id is never given again.
+- Every other truck keeps its turn. None leaves the queue for the lane while an earlier one is
+  queued or any is recalled, and recalled trucks leave their line only from its front. That a recall
+  joins the back of that line is only tested.
 
 **The yard**
 - Every truck is in just one place: queued, recalled, in the lane, parked or gone. It goes only by
@@ -197,15 +209,16 @@ or hyphens.
   clock's ticks have to.
 - Which `findings` a hold lists, and the `class` that's named. Which class and limits `over` goes
   by, though each excess is proved exact for its limit.
-- That queued and recalled trucks take their turns in order, and that `ACTIONS` lists the oldest
-  first.
+- That `ACTIONS` lists the oldest first.
+- Whether a `TURNBACK truck=ID` that's refused is `missing` or `gone`, and that the next truck gets
+  its full time to drive up.
 - That data from before there was a yard still opens.
 - The protocol, callers who act at once, keeping time, and that a weighing which a caller has seen,
-  the yard and its actions survive a crash or a power failure.
+  a turnback, the yard and its actions survive a crash or a power failure.
 
 src/commands.tests plays random days, with changing classes and trucks of two to seven axles that
-stop, reverse and change speed, and are parked, corrected and recalled. It compares every weighing,
-the yard and the actions with the model in src/model.tests.
+stop, reverse and change speed, and are parked, corrected, recalled and turned back. It compares
+every weighing, the yard and the actions with the model in src/model.tests.
 
 ## The code
 
