@@ -126,11 +126,10 @@ or hyphens.
 - A weighing has the id, plate and declaration of the truck that crossed, and is worked out from
   that truck's own signals: all of them, once each, and no others.
 - A valid weighing's axles are that truck's axles, in order, and its gross weight is their sum.
-- A truck whose script stops or reverses gets no valid weight. Any other whose script stays on the
-  strips is refused one only as `fast` or `unsteady`. That `TRUCK` takes no script which leaves them
-  is only tested.
-- A truck is `fast` or `unsteady` only if its axles' times between the strips show that, with 50
-  microseconds allowed on each. One whose times show either gets no valid weight.
+- A truck whose script stops or reverses gets no valid weight.
+- Any other truck gets a valid weight unless it's `fast` or `unsteady`. Those go by each axle's time
+  between the strips, with 50 microseconds allowed on each. This assumes that its script stays on
+  the strips. That `TRUCK` refuses any other script is only tested.
 - A truck that crosses at up to 15 km/h with no script gets a valid weight and its exact spacings.
   Every reweigh or recall is such a crossing, by the same vehicle.
 
@@ -144,32 +143,32 @@ or hyphens.
   table is full.
 
 **The barrier**
-- No time passes with the loop clear while a truck is on the strips or under the barrier. The
-  barrier never lowers while the loop is occupied, and it's all the way up while a truck is under
-  it.
-- A truck drives out only if its own weighing passed, `RELEASE` named that weighing, or `BARRIER`
-  ordered it open. None sets off while it's ordered closed. A waiting truck that may go does set
-  off in any `ADVANCE` of at least the 3 s that the barrier takes.
+- The loop is occupied for as long as a truck is on the strips or under the barrier.
+- The barrier never lowers while the loop is occupied, and it's all the way up while a truck is
+  under it.
+- A truck drives out only if its own weighing passed, `RELEASE` named that weighing, or the barrier
+  is ordered open. No truck sets off while the barrier is ordered closed.
+- A waiting truck that may go does set off in any `ADVANCE` of 3 s or more.
 - A `RELEASE`, `REWEIGH` or `DIVERT` that's accepted is carried out on the weighing that it names.
 - A truck keeps its weighing for as long as it waits, and that's the one that was saved.
 
 **The queue**
 - `TURNBACK truck=ID` is accepted exactly when that truck is still here and has no weighing. It's
   then gone: it never gets a weighing or reaches the barrier, and its id is never given again.
-- Every other truck keeps its turn. None leaves the queue for the lane while an earlier one is
-  queued or any is recalled, and recalled trucks leave their line only from its front. That a recall
-  joins the back of that line is only tested.
+- Every other truck keeps its turn. A queued truck never enters the lane ahead of an earlier one, or
+  of a recalled one. Recalled trucks enter from the front of their own line. That a recall joins the
+  back of that line is only tested.
 
 **The yard**
 - Every truck is in just one place: queued, recalled, in the lane, parked or gone. It goes only by
   the barrier or `TURNBACK`, and then never comes back.
-- A parked truck stays as it is until an order names its weighing, which is `diverted` for ever. It
-  can reach the barrier only by crossing for a new weighing, and no earlier pass or release counts.
-- `DIVERT` parks a waiting truck exactly when fewer than 100 are parked. Otherwise a truck is parked
-  only as it's weighed, if it didn't pass, `AUTODIVERT` is on and the barrier isn't ordered open.
-  Every such truck is parked, unless the yard is full.
-- A parked truck can always be recalled or turned back. It can be amended, or reloaded with as many
-  axles, exactly until it has had 100 of those in that stay.
+- A parked truck stays as it is until an order names its weighing. That weighing stays `diverted`.
+  The truck has to be weighed again to reach the barrier, and no earlier pass or release counts.
+- `DIVERT` parks a waiting truck exactly when fewer than 100 are parked.
+- With `AUTODIVERT on`, a truck that doesn't pass is parked as it's weighed, unless the yard is full
+  or the barrier is ordered open. No truck is parked in any other way than these two.
+- A parked truck can always be recalled or turned back. It can be amended or reloaded 100 times in
+  one stay, and no more. A reload has to keep its number of axles.
 - Each such order that's accepted is carried out, and is saved as an action of that weighing.
   Nothing else is saved as one.
 
@@ -177,7 +176,8 @@ or hyphens.
 - Weighings are numbered from 1 with no gaps. Each is saved with the truck's signals, and is the
   verdict on them by the classes and the tolerance of that time.
 - A weighing has an outcome exactly when its truck is no longer waiting. It's `passed` only for a
-  pass, and any other outcome had the order that it names, which for `diverted` may be `AUTODIVERT`.
+  pass. It's `released` only by `RELEASE`, `waved` only by `BARRIER open`, `reweighed` only by
+  `REWEIGH`, and `diverted` only by `DIVERT` or `AUTODIVERT on`.
 - No change edits or removes a saved weighing, its signals, its outcome or its actions, or leaves a
   weighing unrecorded. That's also checked on every change, which isn't saved if it fails.
 
@@ -194,10 +194,13 @@ or hyphens.
   is measured as 1,850, which splits the tridem, and it passes. It needn't be deliberate: slowing
   once from 10 to 9.1 km/h can turn 1,790 mm into 1,851. A reweigh would find it out, but nothing
   picks a truck that passed for a reweigh. The owner accepts this limit.
-- They begin at a parsed request, or a tick of the clock, and end at the saved data. They don't
-  cover the text of a reply.
+- The proofs begin at a parsed request, or a tick of the clock, and end at the saved data. They
+  don't cover what a reply says, such as which weighings `POLL` lists.
+- They don't show that trucks get as far as a weighing. That `TRUCK` and `REWEIGH` are accepted when
+  they should be, and that the next truck enters an empty lane and gets across, is only tested.
 - They start from an empty data folder, and trust the store to give back what it was given. Few of
-  their facts are checked again when the data is read.
+  their facts are checked again when the data is read. If a data file is cut short after a crash,
+  the server may start without the latest weighings, and give their numbers and ids again.
 - They're about changes that finish. One that panics saves nothing, but isn't ruled out.
 
 ## What's only tested
@@ -205,8 +208,9 @@ or hyphens.
 - The speed that's reported, the times and spacings of a truck that has a script, whether a truck is
   called `stopped` or `reversed`, which `fault` it gets if several apply, and the axle count of an
   invalid weighing.
-- That the barrier comes down again after a truck, and that short steps of time add up, as the
-  clock's ticks have to.
+- That the barrier's arm comes down when no truck may go: after a truck has left, for one that's
+  held, or when it's ordered closed. The proofs say only which trucks drive out.
+- That short steps of time add up, as the clock's ticks have to.
 - Which `findings` a hold lists, and the `class` that's named. Which class and limits `over` goes
   by, though each excess is proved exact for its limit.
 - That `ACTIONS` lists the oldest first.
