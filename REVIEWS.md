@@ -46,3 +46,52 @@ is the class in README.md, and *heavy* is
 7. **`BARRIER open` also lets out a recalled truck that's still overloaded.** Park a heavy truck, and
    send `BARRIER open` and `RECALL 1`. It's held again, and leaves as `waved`, even with
    `AUTODIVERT on`.
+
+## 2027-01-07, of 4926999
+**No bug found.** The code is the same as above, so this review looked where that one didn't:
+- **Upgrades.** 300 data folders were made by random orders on three earlier builds (a1a70ef, 60a84be
+  and eccaabb), with the lane at every stage, and half were left by a kill. This build read each one
+  just as the earlier build had, and carried on just as that did.
+- **The yard under load, on the real clock.** Eight callers queued, advanced, polled, amended,
+  recalled and turned back at once, through 30 kills, 30 clean stops and 30 handovers by
+  `STET_TAKE_OVER`. That made 124,000 weighings and 560 MB. No confirmed truck or order was lost, no
+  stay ended twice, and each recalled truck had its last listed declaration.
+- **The clock.** 90 trucks, moved by ticks and `ADVANCE` together through 61 restarts with and without
+  `--manual`, got the same weighings and signals as by `ADVANCE` alone. The lane kept time under 32
+  flooding callers and one that never read, and made up just 1 s of an 8 s freeze.
+- **Connections.** A million requests in one stream, late readers, a half-closed socket, HTTP,
+  `ERR busy`, a line left unfinished for 30 s, and 10 minutes of silence. No reply was lost, and no
+  unfinished line was run.
+- **Scripts** that stop or reverse at the first or last millimeter, or that stop for 32 hours.
+
+### For the owner to decide
+Each was tried. They're numbered on from the list above, with the same `semi5` and *heavy*.
+
+8. **A limit can be loosened for one truck, and no record is left.** With a heavy truck waiting,
+   replace `semi5` with `gross=50000 tridem=30000`, send `REWEIGH 1` and `ADVANCE 60000`, and put the
+   class back. Weighing 2 reads `verdict=pass class=semi5 gross=42000` and `outcome=passed`. A weighing
+   doesn't show the limits or the tolerance that judged it, and nothing lists changes to them.
+9. **A truck that's refused entry "for good" can queue again.** After `TURNBACK 1`, a `TRUCK` with the
+   same plate and a corrected declaration gets a new id and passes, with no mention of the refusal.
+10. **`YARD` shows no `over` for an overloaded truck that stopped or fits no class.** Park a heavy truck
+    with `script=stop:1`, or with a first spacing of 2,900. Its line ends at `declared=42000`, like
+    that of a truck that's within every limit.
+11. **If the reply to `TRUCK` is lost, its id can't be looked up.** Send `TRUCK`, hang up, and send it
+    again. Both are queued, and no request shows an unweighed truck's plate, so the id for
+    `TURNBACK truck=ID` has to be guessed. Item 4 says what a wrong guess does.
+12. **A recall can't be taken back.** After `RECALL 1`, each of `TURNBACK 1`, `TURNBACK truck=1` and
+    `AMEND 1 …` is `ERR gone`, as the tickets ask, even before the truck has entered the lane.
+13. **Slowing can also gain a higher gross limit,** by the gap that you've accepted in item 1. With
+    `CLASS s spacings=3000-4000 gross=18000 axle=11500` and
+    `CLASS l spacings=4001-6000 gross=22000 axle=11500`, send
+    `TRUCK A tare=8000 cargo=14000 axles=11000,11000 spacings=3900 speed=5 script=to:500,speed:4.6`.
+    It passes as `l`, 4,000 kg over the limit of `s`.
+
+### Seen, and not counted as bugs
+- README.md says that a build from before the yard can't open this one's data. It can if the yard
+  and `AUTODIVERT` haven't been used, and nothing was lost by that. Once they had been, it refused.
+- On the real clock, the next truck's 5 s to drive up after a turnback took 4.94 to 5.05 s, which is
+  within one tick.
+- An empty line is `ERR unknown` and closes the connection, which may surprise someone who is typing.
+- With `STET_MEMORY=128M`, one `ADVANCE` over 1,001 trucks with the most signals resets the connection
+  with no reply, and changes nothing. It works in shorter steps, or with 256M.
