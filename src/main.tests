@@ -975,6 +975,35 @@ test "when turnbacks race each other and the weighing, a truck is turned back on
   })
 }
 
+// ## A shift at the desk
+
+// These are the owner's cases. Each one carries on from the last.
+test "a shift at the desk goes as its owner described it" {
+  with_server(() => {
+    forget_a_group_limit()
+    leave_out_a_limit_at_the_edge_of_a_group()
+  })
+}
+
+fn forget_a_group_limit() {
+  no_tridem = semi5.replace(" tridem=24000", "")
+  expect send(no_tridem) == "ERR bad tridem"
+  expect send(semi5.replace(" tandem=18000", "")) == "ERR bad tandem"
+  expect send("CLASSES") == "OK 0"
+
+  expect send(no_tridem.replace(" tandem=18000", "")) == "OK" and send(semi5) == "OK"
+  expect send(no_tridem) == "ERR bad tridem"
+  expect send("CLASSES") == "OK 1\n{semi5.trim_prefix("CLASS ")}"
+}
+
+fn leave_out_a_limit_at_the_edge_of_a_group() {
+  four = "CLASS four gross=32000 axle=11500 spacings=3000-5000,1000-1800"
+  expect send("{four},1000-1800 tridem=24000") == "OK"
+  expect send("{four},1000-1801 tridem=24000") == "ERR bad tandem"
+  expect send("{four},1801-2100 tandem=18000") == "OK"
+  expect send("{four},1800-2100 tandem=18000") == "ERR bad tridem"
+}
+
 // ## Real time
 
 test "the lane keeps time by itself, however long it was idle" {
