@@ -1,4 +1,5 @@
 // The user's vehicle classes. A class says how its axles are spaced, and what it may weigh.
+import ./groups { is_group }
 import ./units { Kilograms, max_axles, Name, Spacing }
 
 // Both ends are included.
@@ -9,6 +10,12 @@ pub data Limits {
   axle: Kilograms,     // For each axle, whether or not it's in a group.
   tandem: Kilograms?,  // For a group of two axles.
   tridem: Kilograms?,  // For a group of three or more.
+}
+
+// Whether there's a limit for one kind of group, but none for a group of that many axles.
+pub spec fn Limits.forgets(self, axle_count: Int) -> Bool {
+  (axle_count == 2 and @tandem is none and @tridem is not none)
+    or (axle_count >= 3 and @tridem is none and @tandem is not none)
 }
 
 // There's a range for each gap between two axles, from the front.
@@ -26,6 +33,13 @@ pub fn Class.fits(self, spacings: [Int]) -> Bool {
 
   spacings.size == @spacings.size
     and every i in 0..spacings.size { @spacings[i].low <= spacings[i] <= @spacings[i].high }
+}
+
+// Whether some vehicle in the class has a group whose limit was forgotten.
+pub spec fn Class.forgets_a_group(self) -> Bool {
+  any spacings: List<Int>, start: Int, end: Int {
+    @describes(spacings) and is_group(spacings, start, end) and @limits.forgets(end - start)
+  }
 }
 
 // Whether some vehicle would fit both classes.

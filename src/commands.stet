@@ -40,6 +40,15 @@ fn run(edit state: State, command: Command, now: Moment) -> Text {
     state.has_judged_since(old state, state.policy())
   }
 
+  // A class forgets a group's limit only if it was already saved that way.
+  claim if succeeds {
+    every name: Name {
+      if state.class(name) is some(class) and class.forgets_a_group() {
+        (old state).class(name) == class
+      }
+    }
+  }
+
   // A truck is the one that a caller sent, and changes only as an order for it says.
   claim if succeeds and (old state).has_valid_lane() {
     every visit: Visit {

@@ -1,7 +1,9 @@
 // Runs random days at the border, and checks what callers are told against the rules in NOTES.md.
 // It uses only the protocol's text, and model.tests works out what to expect from what was sent.
 import sim
-import ./model { joined, ModelClass, random_class, random_truck, Sent, Table }
+import ./model {
+  joined, ModelClass, random_borderline_class, random_class, random_truck, Sent, Table,
+}
 import ./queries
 
 // Handles a request as talk.stet does, but without a disk. A rejected request's draft is dropped.
@@ -82,7 +84,9 @@ fn Day.set_auto_divert(edit self, is_on: Bool) {
 fn Day.put_class(edit self, class: ModelClass) {
   reply = send(edit @state, class.request())
   clashes = @table.classes.filter(other => other.name != class.name and other.overlaps(class))
-  if clashes.is_empty() {
+  if class.forgotten_limit() is some(limit) {
+    expect reply == "ERR bad {limit}"
+  } else if clashes.is_empty() {
     expect reply == "OK"
     @table.classes.retain(other => other.name != class.name)
     @table.classes.push(class)
@@ -308,5 +312,12 @@ test "the same holds on a day that starts with the yard full" {
     day.check()
     expect day.parked.size == 100
     day.play(30)
+  })
+}
+
+test "a class that gives one group limit is refused exactly when a vehicle could need the other" {
+  simulate(() => {
+    var day = Day {}
+    for _ in 0..100 { day.put_class(random_borderline_class()) }
   })
 }

@@ -51,6 +51,17 @@ pub fn random_class() -> ModelClass {
   }
 }
 
+// Each of its gaps is always in a group, never in one, or either, and often only just.
+pub fn random_borderline_class() -> ModelClass {
+  ends = [600, 1_799, 1_800, 1_801, 1_802, 20_000]
+  ranges = List.filled_by(1 + Sim.below(6), _ => {
+    (a, b) = (sim.one_of(ends), sim.one_of(ends))
+    (min(a, b), max(a, b))
+  })
+
+  ModelClass { ..random_class(), ranges }
+}
+
 pub fn ModelClass.request(self) -> Text {
   ranges = @ranges.map(((low, high)) => "{low}-{high}").join(",")
   "CLASS {@name} spacings={ranges} gross={@gross} axle={@axle}"
@@ -61,6 +72,23 @@ pub fn ModelClass.request(self) -> Text {
 pub fn ModelClass.overlaps(self, other: ModelClass) -> Bool {
   @ranges.size == other.ranges.size and every i, (low, high) in @ranges {
     max(low, other.ranges[i].0) <= min(high, other.ranges[i].1)
+  }
+}
+
+// The group limit that it needs and leaves out, if it gives the other. Only whether each gap is
+// close matters, so this tries every vehicle whose spacings are at the ends of the ranges.
+pub fn ModelClass.forgotten_limit(self) -> Text? {
+  var vehicles: List<List<Int>> = [[]]
+  for (low, high) in @ranges {
+    vehicles = vehicles.map(front => front + [low]) + vehicles.map(front => front + [high])
+  }
+
+  axles = List.filled(@ranges.size + 1, 0)
+  sizes = vehicles.flat_map(spacings => grouped(axles, spacings).map(group => group.size))
+  match (@tandem, @tridem) {
+    (none, some(_)) if sizes.has(2) => "tandem"
+    (some(_), none) if sizes.any(size => size >= 3) => "tridem"
+    else => none
   }
 }
 
