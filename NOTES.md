@@ -21,6 +21,8 @@ None. The owner has settled the earlier ones as they were built, and they're amo
 11. A truck that's turned back before its first weighing is never weighed and never gets past the
     barrier, and its id is never given again.
 12. When a truck is turned back, every other truck keeps its turn.
+13. No class is newly accepted that limits one kind of group and forgets another that its vehicles
+    could have.
 
 ## Other rules
 - Spacing can be fooled, and the owner accepts that, with no new sensor. The strips time a truck
@@ -34,7 +36,10 @@ None. The owner has settled the earlier ones as they were built, and they're amo
 - There are no roles, so any caller may give any order.
 - The tolerance is 200 kg either way, until a caller sets another figure.
 - Axles that are at most 1,800 mm apart are one group. `tridem` also limits a group of four or more,
-  and `axle` applies inside groups too. A group limit that's left out isn't checked.
+  and `axle` applies inside groups too.
+- A `CLASS` that forgets a group limit is refused even if that very class is already saved. If it's
+  wrong in several ways, it's told the first of these: a word that can't be read, the forgotten
+  limit, `overlap`, `full`.
 - A weight that equals its limit is allowed. A truck that's lighter than it declared is held too.
 - The class table starts empty, so every truck is held until there's a class for it.
 - A weighing is judged by the classes and the tolerance as they are when the truck clears the loop.

@@ -69,6 +69,14 @@ followed by n lines. Weights are in kg, lengths in mm, speeds in km/h and times 
 | `TURNBACK n` | Frees its place, and refuses it entry for good |
 | `ACTIONS n` | Lists the orders that were accepted for it, oldest first, each with its `time`, also after it has left |
 
+**A class's group limits** are `tandem`, for a group of two axles, and `tridem`, for three or more.
+Axles that are at most 1,800 mm apart are one group. If `CLASS` gives just one of the two, and a
+vehicle that fits its ranges could have a group that the other would limit, the answer is
+`ERR bad tandem` or `ERR bad tridem`, naming the one that's left out. That check has two limits:
+- A class that gives neither is accepted, and has no group limits.
+- A class that an earlier build saved with one forgotten stays, and that kind of group goes
+  unchecked until the class is replaced. `CLASSES` shows which limits each one has.
+
 **A script** begins as the front axle reaches the first strip. `to:MM` drives until that axle is so
 far past the strip, in reverse if need be. `stop:MS` stands still, and `speed:KMH` changes speed.
 Then the truck drives on. `to` can go as far as the last axle reaching the second strip, which is
@@ -139,8 +147,10 @@ or hyphens.
   spacings fit a class, and it's within that class's gross, axle and group limits.
 - Each group is a whole run of axles that were measured at most 1,800 mm apart, and weighs their
   sum.
-- No vehicle can fit two saved classes. A well-formed class is refused only if one could, or if the
-  table is full.
+- No vehicle can fit two saved classes.
+- No class is newly saved that limits one kind of group, and forgets the other although a vehicle
+  that fits it could have one.
+- A well-formed class is refused only to keep those two rules, or if the table is full.
 
 **The barrier**
 - The loop is occupied for as long as a truck is on the strips or under the barrier.
@@ -216,7 +226,8 @@ or hyphens.
 - That `ACTIONS` lists the oldest first.
 - Whether a `TURNBACK truck=ID` that's refused is `missing` or `gone`, and that the next truck gets
   its full time to drive up.
-- That data from before there was a yard still opens.
+- Which forgotten limit a refused class is told of.
+- That earlier builds' data still opens.
 - The protocol, callers who act at once, keeping time, and that a weighing which a caller has seen,
   a turnback, the yard and its actions survive a crash or a power failure.
 

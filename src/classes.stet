@@ -1,5 +1,7 @@
 // The user's vehicle classes. A class says how its axles are spaced, and what it may weigh.
-import ./groups { is_group }
+part proofs/classes
+
+import ./groups { is_group, max_spacing_in_group }
 import ./units { Kilograms, max_axles, Name, Spacing }
 
 // Both ends are included.
@@ -11,6 +13,8 @@ pub data Limits {
   tandem: Kilograms?,  // For a group of two axles.
   tridem: Kilograms?,  // For a group of three or more.
 }
+
+pub type GroupLimit = tandem | tridem
 
 // Whether there's a limit for one kind of group, but none for a group of that many axles.
 pub spec fn Limits.forgets(self, axle_count: Int) -> Bool {
@@ -37,9 +41,58 @@ pub fn Class.fits(self, spacings: [Int]) -> Bool {
 
 // Whether some vehicle in the class has a group whose limit was forgotten.
 pub spec fn Class.forgets_a_group(self) -> Bool {
+  opaque
+
   any spacings: List<Int>, start: Int, end: Int {
     @describes(spacings) and is_group(spacings, start, end) and @limits.forgets(end - start)
   }
+}
+
+// If the class gives just one group limit, and a vehicle in it could need the other, names that
+// one.
+pub fn Class.forgotten_limit(self) -> GroupLimit? {
+  claim (result is not none) == @forgets_a_group()
+
+  proof unfold @forgets_a_group()
+  match (@limits.tandem, @limits.tridem) {
+    (none, some(_)) if @could_have_tandem() => :tandem
+    (some(_), none) if @could_have_tridem() => :tridem
+    else => none
+  }
+}
+
+// That takes a gap that can be close, while those beside it can be wide.
+fn Class.could_have_tandem(self) -> Bool {
+  claim result == any spacings: List<Int>, start: Int, end: Int {
+    @describes(spacings) and is_group(spacings, start, end) and end - start == 2
+  }
+
+  for i, range in @spacings {
+    if range.low <= max_spacing_in_group
+        and (i == 0 or @spacings[i - 1].high > max_spacing_in_group)
+        and (i == @spacings.size - 1 or @spacings[i + 1].high > max_spacing_in_group) {
+      proof closing_up_makes_a_group(self, i, i + 2)
+      return true
+    }
+  }
+
+  false
+}
+
+// That takes two gaps in a row that can be close. The group may have more than three axles.
+fn Class.could_have_tridem(self) -> Bool {
+  claim result == any spacings: List<Int>, start: Int, end: Int {
+    @describes(spacings) and is_group(spacings, start, end) and end - start >= 3
+  }
+
+  for i in 0..@spacings.size - 1 {
+    if @spacings[i].low <= max_spacing_in_group and @spacings[i + 1].low <= max_spacing_in_group {
+      proof closing_up_makes_a_group(self, i, i + 3)
+      return true
+    }
+  }
+
+  false
 }
 
 // Whether some vehicle would fit both classes.

@@ -2,7 +2,7 @@
 import ./units { Kilograms }
 
 // Axles that are at most this many millimeters apart are in the same group.
-const max_spacing_in_group = 1_800
+pub const max_spacing_in_group = 1_800
 
 // A group may be a single axle.
 pub data Group { axle_count: Int, load: Int }

@@ -92,6 +92,10 @@ test "a bad class is told what's wrong with it" {
       ("CLASS bus spacings=599-700 gross=1 axle=1", "ERR bad spacings"),
       ("CLASS bus spacings= gross=1 axle=1", "ERR bad spacings"),
       ("CLASS bus spacings={"600-700,".repeat(19)}600-700 gross=1 axle=1", "ERR bad spacings"),
+      ("CLASS b_s spacings=1800-3000 gross=1 axle=1 tridem=1", "ERR bad name"),
+      ("CLASS bus spacings=1800-3000 gross=1 axle=x tridem=1", "ERR bad axle"),
+      ("CLASS bus spacings=1800-3000 gross=1 axle=1 tridem=x", "ERR bad tridem"),
+      ("CLASS bus spacings=1800-3000 gross=1 axle=1 tridem=1", "ERR bad tandem"),
       ("CLASS bus spacings=6000-8000 gross=1 axle=1", "ERR overlap rigid"),
     ] {
       expect send(request) == reply

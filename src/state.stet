@@ -103,13 +103,19 @@ pub fn State.policy(self) -> Policy {
 // Adds a class, or replaces the one that has its name.
 pub fn State.put_class(edit self, class: Class) {
   claim if old @has_valid_classes() { @has_valid_classes() }
-  claim if succeeds { @classes.row(class.name) == class }
+  claim if succeeds {
+    @classes.row(class.name) == class and not class.forgets_a_group()
+  }
 
-  // It's refused only if there's no room, or another class overlaps it.
+  // It's refused only if it forgets a group, there's no room, or another class overlaps it.
   claim if fails {
-    old @classes.size() >= 200
+    class.forgets_a_group()
+      or old @classes.size() >= 200
       or any other in old @all_classes() { other.name != class.name and other.overlaps(class) }
   }
+
+  // This isn't a rule of the type, since a class that's already saved may break it.
+  if class.forgotten_limit() is some(limit) { fail Rejection.bad(limit.name) }
 
   for other in @all_classes() {
     if other.name != class.name and other.overlaps(class) { fail Rejection.overlap(other.name) }

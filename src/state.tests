@@ -48,6 +48,11 @@ test "a full queue or class table refuses more" {
   for i in 0..max_classes { state.put_class(narrow_class(i)) }
   expect state.put_class(narrow_class(max_classes)) fails Rejection.full
   state.put_class(narrow_class(0))  // It can still replace one.
+
+  // A forgotten limit is reported first.
+  var forgetful = narrow_class(max_classes)
+  forgetful.limits.tridem = 1
+  expect state.put_class(forgetful) fails Rejection.bad("tandem")
 }
 
 test "a recalled truck neither needs nor takes a place in the queue" {
