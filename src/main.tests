@@ -33,6 +33,12 @@ fn send_all(requests: [Str]) {
   for request in requests { expect send(request).starts_with("OK") }
 }
 
+fn kill_and_restart() {
+  kill()
+  start([])
+  close("client")
+}
+
 // Returns the value of that field in each of the reply's lines that has it.
 fn values_of(key: Str, reply: Str) -> List<Text> {
   reply.words().filter_map(word => word.strip_prefix("{key}=").map(value => Text(value)))
@@ -752,9 +758,7 @@ fn recall_across_a_crash() {
     == "OK lane=approaching truck=4 loop=clear barrier=down mode=auto queued=2 weighings=5"
   expect send("YARD") == "OK 0"
 
-  kill()
-  start([])
-  close("client")
+  kill_and_restart()
   send_all(["ADVANCE 120000"])
   expect values_of("truck", send("POLL 5")) == ["4", "3", "5"]
   expect values_of("outcome", send("POLL 5")) == ["passed", "passed", "passed"]
@@ -838,9 +842,7 @@ fn turn_back_from_the_lane() {
   send_all(["ADVANCE 2000", "TURNBACK truck=1", "ADVANCE 4999"])
   expect send("STATUS") == status_while_approaching(truck: 2, queued: 1, weighings: 0)
 
-  kill()
-  start([])
-  close("client")
+  kill_and_restart()
   send_all(["ADVANCE 120000"])
   expect outcomes() == ["passed", "passed"]
   expect weighing_has(1, "truck=2") and weighing_has(2, "truck=4")
@@ -986,6 +988,7 @@ test "a shift at the desk goes as its owner described it" {
   with_server(() => {
     forget_a_group_limit()
     leave_out_a_limit_at_the_edge_of_a_group()
+    leave_a_release_standing()
   })
 }
 
@@ -1006,6 +1009,16 @@ fn leave_out_a_limit_at_the_edge_of_a_group() {
   expect send("{four},1000-1801 tridem=24000") == "ERR bad tandem"
   expect send("{four},1801-2100 tandem=18000") == "OK"
   expect send("{four},1800-2100 tandem=18000") == "ERR bad tridem"
+}
+
+fn leave_a_release_standing() {
+  send_all([heavy("A"), "ADVANCE 60000", "RELEASE 1", "BARRIER closed", "ADVANCE 86400000"])
+  kill_and_restart()
+  held = "OK lane=waiting truck=1 loop=clear barrier=down mode=closed queued=0"
+  expect send("STATUS") == "{held} weighings=1 release=1"
+
+  send_all(["REWEIGH 1", "ADVANCE 60000"])
+  expect send("STATUS") == "{held} weighings=2"
 }
 
 // ## Real time
