@@ -161,14 +161,14 @@ fn run(edit state: State, command: Command, now: Moment) -> Text {
     }
   }
 
-  // A truck's outcome is the one that those orders call for.
+  // A truck's outcome is the one that those orders call for. A release counts only once it has been
+  // saved, and so could be seen.
   claim if succeeds {
     every number: WeighingNumber {
       if (old state.outcomes).row(number) is none and state.outcomes.row(number) is some(outcome) {
         match outcome {
           :passed => state.lane.mode is not :closed
-          :released => state.lane.mode is not :closed
-            and ((old state.lane.stage).is_released(number) or command == :release(number))
+          :released => state.lane.mode is not :closed and (old state.lane.stage).is_released(number)
           :waved => state.lane.mode is :open
           :reweighed => command == :reweigh(number)
           :diverted => command == :divert(number)
@@ -193,7 +193,6 @@ fn run(edit state: State, command: Command, now: Moment) -> Text {
       :divert(number) =>
         state.outcomes.row(number) == :diverted and state.yard.row(number)?.correction_count == 0
       :release(number) => state.lane.stage.is_released(number)
-        or state.outcomes.row(number) is some(:passed | :released | :waved)
       :advance(time) => state.has_let_go_since(old state, time)
       else => true
     }

@@ -43,6 +43,7 @@ type Day {
   sent: List<Sent> = [],
   mode: Text = "auto",
   released: Set<Int> = Set(),
+  shown_release: Int? = none,  // In the latest STATUS.
   is_auto_diverting: Bool = false,
   queue: List<Int> = [],
   coming: Turn? = none,  // It's in the lane, and is yet to be weighed.
@@ -237,6 +238,7 @@ fn Day.check(edit self) {
     if index == @expected.size { @expect_weighing() }
     if @outcomes[index] == "waiting" and field(line, "outcome") != "waiting" {
       @outcomes[index] = @way_out(index + 1) else panic("it got out: {line}")
+      expect field(line, "verdict") == "pass" or @mode == "open" or @shown_release == index + 1
     }
 
     expect line.cut_text(" time=").0 == "{@expected[index].line} outcome={@outcomes[index]}"
@@ -256,7 +258,16 @@ fn Day.check(edit self) {
 
   expect number(status, "queued") == @queue.size + @recalled.size
   if lane == "empty" { expect number(status, "queued") == 0 }
+  @check_release(status)
   @check_yard()
+}
+
+// A release is shown for as long as its truck waits, and nothing else follows the count.
+fn Day.check_release(edit self, status: Str) {
+  latest = @outcomes.size
+  is_standing = @released.has(latest) and @outcomes.last() == "waiting"
+  expect status.ends_with(" weighings={latest}{if is_standing { " release={latest}" } else { "" }}")
+  @shown_release = field(status, "release")?.to_int()
 }
 
 fn Day.check_yard(edit self) {

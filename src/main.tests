@@ -347,6 +347,20 @@ test "a reweigh cancels a release" {
   })
 }
 
+// The arm is up because the truck was on the loop, which it has only just cleared.
+test "a release is shown before its truck sets off, even if the arm is already up" {
+  with_server(() => {
+    send_all(["BARRIER open", good_truck, "ADVANCE 6000", "BARRIER auto", "ADVANCE 7500"])
+    send_all(["RELEASE 1"])
+    expect send("STATUS")
+      == "OK lane=waiting truck=1 loop=clear barrier=up mode=auto queued=0 weighings=1 release=1"
+
+    send_all(["ADVANCE 0"])
+    expect send("STATUS")
+      == "OK lane=leaving truck=1 loop=occupied barrier=up mode=auto queued=0 weighings=1"
+  })
+}
+
 test "a closed barrier holds every truck, and an open one holds none" {
   with_server(() => {
     expect send("BARRIER up") == "ERR bad mode"

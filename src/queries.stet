@@ -5,6 +5,7 @@ import ./protocol { Query }
 import ./rejection { Rejection }
 import ./sensors { Signal }
 import ./state { Entry, State }
+import ./units { WeighingNumber }
 import ./verdicts { Finding, Policy, Report }
 import ./yard { Action, Stay }
 
@@ -12,6 +13,13 @@ const weighings_per_poll = 100
 
 // Returns the reply.
 pub fn run(state: State, query: Query) -> Text {
+  // Whoever reopens the lane can see a release that stands.
+  claim every number: WeighingNumber {
+    if query is :status and state.lane.stage.is_released(number) {
+      succeeds and result.ends_with(" release={number}")
+    }
+  }
+
   match query {
     :classes => listing(state.all_classes().map(class_line))
     :tolerance => "OK {state.tolerance}"
