@@ -23,6 +23,8 @@ None. The owner has settled the earlier ones as they were built, and they're amo
 12. When a truck is turned back, every other truck keeps its turn.
 13. No class is newly accepted that limits one kind of group and forgets another that its vehicles
     could have.
+14. Unless the barrier is ordered open, a truck that didn't pass sets off only if `STATUS` was
+    showing its release.
 
 ## Other rules
 - Spacing can be fooled, and the owner accepts that, with no new sensor. The strips time a truck
@@ -53,7 +55,9 @@ None. The owner has settled the earlier ones as they were built, and they're amo
 - A reweighed truck goes ahead of the queue, and crosses at 5 km/h without its script. A truck that
   passed can be reweighed or diverted too, until it sets off.
 - A release stands until its truck has gone, or is reweighed or diverted. `BARRIER closed` only
-  delays it.
+  delays it. `STATUS` shows it even for a truck that passed.
+- `RELEASE` never sets a truck off by itself, because of rule 14. If the arm is already all the way
+  up, the truck goes at the next tick, `ADVANCE` or other order that leaves it free to.
 - `TURNBACK truck=ID` is the only order for a truck that isn't waiting or parked. One whose script
   takes hours holds the lane for that long, unless a caller turns it back or sends `ADVANCE`.
 - A truck that's turned back on the strips is off the loop at once, and its signals are thrown away.

@@ -55,7 +55,7 @@ followed by n lines. Weights are in kg, lengths in mm, speeds in km/h and times 
 | `TRUCK plate tare=KG cargo=KG axles=KG,… spacings=MM,… speed=KMH [script=STEP,…]` | Queues a truck, and replies with its id. `tare` and `cargo` are what it declares, and `axles` is what it really weighs |
 | `TURNBACK truck=ID` | Takes out a truck that hasn't had its first weighing, for good, whether it's queued, driving up or on the strips |
 | `ADVANCE MS` | Moves the lane ahead, by up to a day |
-| `STATUS` | Shows the lane, the loop and the barrier |
+| `STATUS` | Shows the lane, the loop and the barrier. From a `RELEASE n` until that truck sets off, or is reweighed or diverted, it ends with `release=n` |
 | `WEIGHING n`, `POLL n` | Shows weighing n, or lists up to 100 that came after it |
 | `SIGNALS n` | Lists what the sensors reported for weighing n, in microseconds since the truck reached the loop |
 | `REWEIGH n` | Sends the truck that's waiting after weighing n round to cross again |
@@ -158,6 +158,8 @@ or hyphens.
   under it.
 - A truck drives out only if its own weighing passed, `RELEASE` named that weighing, or the barrier
   is ordered open. No truck sets off while the barrier is ordered closed.
+- A truck drives out by a release only if that was already saved, and `STATUS` ends with a saved
+  release for as long as it stands. That it shows none at other times is only tested.
 - A waiting truck that may go does set off in any `ADVANCE` of 3 s or more.
 - A `RELEASE`, `REWEIGH` or `DIVERT` that's accepted is carried out on the weighing that it names.
 - A truck keeps its weighing for as long as it waits, and that's the one that was saved.
@@ -204,8 +206,8 @@ or hyphens.
   is measured as 1,850, which splits the tridem, and it passes. It needn't be deliberate: slowing
   once from 10 to 9.1 km/h can turn 1,790 mm into 1,851. A reweigh would find it out, but nothing
   picks a truck that passed for a reweigh. The owner accepts this limit.
-- The proofs begin at a parsed request, or a tick of the clock, and end at the saved data. They
-  don't cover what a reply says, such as which weighings `POLL` lists.
+- The proofs begin at a parsed request, or a tick of the clock, and end at the saved data. But for
+  the release in `STATUS`, they don't cover what a reply says, such as which weighings `POLL` lists.
 - They don't show that trucks get as far as a weighing. That `TRUCK` and `REWEIGH` are accepted when
   they should be, and that the next truck enters an empty lane and gets across, is only tested.
 - They start from an empty data folder, and trust the store to give back what it was given. Few of

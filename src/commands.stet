@@ -216,6 +216,8 @@ fn run(edit state: State, command: Command, now: Moment) -> Text {
 
   prove state.follows_from(old state)
   prove if (old state).has_valid_lane() { state.has_kept_gone_since(old state) }
-  state.advance(0s, now)  // A truck that's now free to move sets off at once.
+
+  // A truck that's now free to move sets off at once, but STATUS has to show a release first.
+  if command is not :release(_) { state.advance(0s, now) }
   reply
 }

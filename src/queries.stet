@@ -77,8 +77,13 @@ fn status_line(state: State) -> Text {
 
   presence = if state.lane.is_loop_occupied() { "occupied" } else { "clear" }
   queued = state.queue.size() + state.recalled.size()
-  "lane={stage} loop={presence} barrier={state.lane.barrier_motion().name} "
+  var line = "lane={stage} loop={presence} barrier={state.lane.barrier_motion().name} "
     + "mode={state.lane.mode.name} queued={queued} weighings={state.lane.weighing_count}"
+  if state.lane.stage is :waiting(waiting) and waiting.is_released {
+    line.add(" release={waiting.weighing.number}")
+  }
+
+  line
 }
 
 // ## Weighings
