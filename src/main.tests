@@ -1003,6 +1003,7 @@ test "a shift at the desk goes as its owner described it" {
     forget_a_group_limit()
     leave_out_a_limit_at_the_edge_of_a_group()
     leave_a_release_standing()
+    loosen_a_class_for_one_truck()
   })
 }
 
@@ -1033,6 +1034,24 @@ fn leave_a_release_standing() {
 
   send_all(["REWEIGH 1", "ADVANCE 60000"])
   expect send("STATUS") == "{held} weighings=2"
+}
+
+fn loosen_a_class_for_one_truck() {
+  loose = semi5.replace("gross=40000", "gross=50000").replace("tridem=24000", "tridem=30000")
+  send_all(["BARRIER auto", "TOLERANCE 500", loose, "REWEIGH 2", "ADVANCE 60000"])
+  expect weighing_has(3, "verdict=pass outcome=passed")
+
+  send_all([semi5, "TOLERANCE 200"])
+  kill_and_restart()
+  expect send("LIMITS 2")
+    == "OK tolerance=200 class=semi5 gross=40000 axle=11500 tandem=18000 tridem=24000"
+  loosened = "OK tolerance=500 class=semi5 gross=50000 axle=11500 tandem=18000 tridem=30000"
+  expect send("LIMITS 3") == loosened
+  expect send("UNCLASS semi5") == "OK" and send("LIMITS 3") == loosened
+
+  expect send("LIMITS 4") == "ERR missing" and send("LIMITS 0") == "ERR missing"
+  expect send("LIMITS x") == "ERR bad number"
+  expect send("LIMITS") == "ERR args" and send("LIMITS 2 3") == "ERR args"
 }
 
 // ## Real time
