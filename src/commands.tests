@@ -33,7 +33,7 @@ fn number(line: Str, key: Str) -> Int {
 data Turn { truck: Int, reweigh_of: Int? = none }
 
 // `crossing` is the truck as it was then, and `line` is the weighing's up to its outcome.
-data Expected { truck: Int, crossing: Sent, line: Text, actions: List<Text> = [] }
+data Expected { truck: Int, crossing: Sent, line: Text, limits: Text, actions: List<Text> = [] }
 
 // What a caller who saw every request would know. `sent` has each truck as it now stands, and
 // `outcomes` is what became of each weighing.
@@ -215,7 +215,8 @@ fn Day.expect_weighing(edit self) {
   line = "{@expected.size + 1} truck={truck} plate={sent.plate}{earlier} "
     + "declared={sent.tare + sent.cargo} verdict={@table.verdict(crossing)}"
   is_pass = field(line, "verdict") == "pass"
-  @expected.push(Expected { truck, crossing, line })
+  @expected.push(Expected { truck, crossing, line, limits: @table.limits(crossing) })
+  @check_limits(@expected.size)
   @outcomes.push("waiting")
   if @is_auto_diverting and not is_pass and @mode != "open" and @parked.size < 100 {
     @park(@expected.size)
@@ -281,6 +282,10 @@ fn Day.check_yard(edit self) {
   expect send(edit @state, "YARD") == "OK {lines.size}{lines.join("")}"
 }
 
+fn Day.check_limits(edit self, weighing: Int) {
+  expect send(edit @state, "LIMITS {weighing}") == "OK {@expected[weighing - 1].limits}"
+}
+
 fn Day.check_actions(edit self, weighing: Int) {
   lines = @expected[weighing - 1].actions.map(action => "\n{action} time={Moment.epoch()}")
   expect send(edit @state, "ACTIONS {weighing}") == "OK {lines.size}{lines.join("")}"
@@ -304,7 +309,10 @@ fn Day.play(edit self, steps: Int) {
     expect @expected.any(weighing => weighing.truck == id) != @turned_back.has(id)
   }
 
-  for weighing in 1..=@expected.size { @check_actions(weighing) }
+  for weighing in 1..=@expected.size {
+    @check_limits(weighing)
+    @check_actions(weighing)
+  }
 }
 
 test "on a random day, every truck is weighed rightly, and only the right ones get out" {

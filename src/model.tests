@@ -64,7 +64,11 @@ pub fn random_borderline_class() -> ModelClass {
 
 pub fn ModelClass.request(self) -> Text {
   ranges = @ranges.map(((low, high)) => "{low}-{high}").join(",")
-  "CLASS {@name} spacings={ranges} gross={@gross} axle={@axle}"
+  "CLASS {@name} spacings={ranges} {@limits()}"
+}
+
+fn ModelClass.limits(self) -> Text {
+  "gross={@gross} axle={@axle}"
     + (@tandem.map(limit => " tandem={limit}") else "")
     + (@tridem.map(limit => " tridem={limit}") else "")
 }
@@ -210,6 +214,13 @@ pub fn Table.verdict(self, truck: Sent) -> Text {
   name = class.map(found => " class={found.name}") else ""
   "{verdict}{name} gross={gross} axles={joined(truck.axles)} spacings={joined(spacings)} "
     + "groups={groups.map(group => "{group.size}:{group.sum()}").join(",")} speed={kmh(speed)}"
+}
+
+// What LIMITS should say, from now on, of a truck that's weighed now.
+pub fn Table.limits(self, truck: Sent) -> Text {
+  class =
+    @classes.first_where(class => truck.fault() is none and class.fits(truck.timing().spacings))
+  "tolerance={@tolerance}" + (class.map(found => " class={found.name} {found.limits()}") else "")
 }
 
 // The end of a parked truck's line in YARD, given how it crossed.
