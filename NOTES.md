@@ -25,6 +25,7 @@ None. The owner has settled the earlier ones as they were built, and they're amo
     could have.
 14. Unless the barrier is ordered open, a truck that didn't pass sets off only if `STATUS` was
     showing its release.
+15. What `LIMITS n` shows is what weighing n was judged by, and it never changes.
 
 ## Other rules
 - Spacing can be fooled, and the owner accepts that, with no new sensor. The strips time a truck

@@ -17,7 +17,7 @@ in an inspection yard, corrected and weighed again.
     tmp/main --port 7000
 
 It listens on 127.0.0.1, with no sign-in, and saves everything in `--data DIR` (`data` by default).
-It opens data from before there was a yard, but a build from then can't open this one's.
+It opens any earlier build's data, but they can't read the limits that it saves with a weighing.
 The lane runs in real time. With `--manual`, time in the lane passes only by `ADVANCE`.
 
 Connect with a client such as `nc 127.0.0.1 7000`, and type the lines that are marked `>`:
@@ -58,6 +58,7 @@ followed by n lines. Weights are in kg, lengths in mm, speeds in km/h and times 
 | `STATUS` | Shows the lane, the loop and the barrier. From a `RELEASE n` until that truck sets off, or is reweighed or diverted, it ends with `release=n` |
 | `WEIGHING n`, `POLL n` | Shows weighing n, or lists up to 100 that came after it |
 | `SIGNALS n` | Lists what the sensors reported for weighing n, in microseconds since the truck reached the loop |
+| `LIMITS n` | Shows the tolerance at the time of weighing n, and the class and limits that judged it |
 | `REWEIGH n` | Sends the truck that's waiting after weighing n round to cross again |
 | `RELEASE n`, `DIVERT n` | Opens the barrier for that truck, or parks it in the yard |
 | `BARRIER auto`, `open`, `closed` | Opens for one truck at a time, for all, or for none. It lowers only once the loop is clear |
@@ -94,6 +95,13 @@ automatically.
 
 Its `outcome` is `waiting` until the truck has gone, and then `passed`, `released`, `waved` (through
 an open barrier), `reweighed` or `diverted`.
+
+**The answer to `LIMITS`** never changes, whatever becomes of the class or the tolerance:
+
+    OK tolerance=200 class=semi5 gross=40000 axle=11500 tandem=18000 tridem=24000
+
+A group limit that the class didn't have is left out. If no class fitted, or the weighing is invalid,
+it ends after the tolerance. A weighing from before limits were saved answers `OK unrecorded`.
 
 **A line of `YARD`** looks like this:
 
@@ -187,11 +195,13 @@ or hyphens.
 **Records**
 - Weighings are numbered from 1 with no gaps. Each is saved with the truck's signals, and is the
   verdict on them by the classes and the tolerance of that time.
+- Each new weighing is saved with that tolerance and the class that judged it, if any did. Those
+  alone give the same verdict again. That `LIMITS` shows them as they were saved is only tested.
 - A weighing has an outcome exactly when its truck is no longer waiting. It's `passed` only for a
   pass. It's `released` only by `RELEASE`, `waved` only by `BARRIER open`, `reweighed` only by
   `REWEIGH`, and `diverted` only by `DIVERT` or `AUTODIVERT on`.
-- No change edits or removes a saved weighing, its signals, its outcome or its actions, or leaves a
-  weighing unrecorded. That's also checked on every change, which isn't saved if it fails.
+- No change edits or removes a saved weighing, its signals, its limits, its outcome or its actions,
+  or leaves a weighing unrecorded. That's also checked on every change, which isn't saved if it fails.
 
 ## Where the proofs stop
 

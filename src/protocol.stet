@@ -18,6 +18,7 @@ pub type Query =
   | weighing(WeighingNumber)
   | poll(after: WeighingNumber)
   | signals(WeighingNumber)
+  | limits(WeighingNumber)
   | tolerance
   | auto_divert
   | yard
@@ -57,6 +58,7 @@ pub fn parse(line: [u8]) -> Request {
     ["WEIGHING", number] => :query(:weighing(parse_number(number)))
     ["POLL", after] => :query(:poll(parse_number(after)))
     ["SIGNALS", number] => :query(:signals(parse_number(number)))
+    ["LIMITS", number] => :query(:limits(parse_number(number)))
     ["AUTODIVERT"] => :query(:auto_divert)
     ["AUTODIVERT", "on"] => :command(:set_auto_divert(true))
     ["AUTODIVERT", "off"] => :command(:set_auto_divert(false))
@@ -75,7 +77,7 @@ pub fn parse(line: [u8]) -> Request {
 fn is_command(word: Str) -> Bool {
   word is "CLASS" | "UNCLASS" | "CLASSES" | "TRUCK" | "ADVANCE" | "STATUS" | "WEIGHING" | "POLL"
     | "SIGNALS" | "TOLERANCE" | "REWEIGH" | "RELEASE" | "DIVERT" | "BARRIER" | "AUTODIVERT" | "YARD"
-    | "AMEND" | "RELOAD" | "RECALL" | "TURNBACK" | "ACTIONS"
+    | "AMEND" | "RELOAD" | "RECALL" | "TURNBACK" | "ACTIONS" | "LIMITS"
 }
 
 fn parse_name(word: Str) -> Name { Name.of(word) else fail Rejection.bad("name") }

@@ -1,12 +1,12 @@
 // The requests that only read, and how their answers are written.
-import ./classes { Class }
+import ./classes { Class, Limits }
 import ./lane { Outcome, Weighing }
 import ./protocol { Query }
 import ./rejection { Rejection }
 import ./sensors { Signal }
 import ./state { Entry, State }
 import ./units { WeighingNumber }
-import ./verdicts { Finding, Policy, Report }
+import ./verdicts { Basis, Finding, Policy, Report }
 import ./yard { Action, Stay }
 
 const weighings_per_poll = 100
@@ -36,6 +36,10 @@ pub fn run(state: State, query: Query) -> Text {
       recording = state.recordings.get(number) else fail Rejection.missing
       listing(recording.signals.map(signal_line))
     }
+    :limits(number) => {
+      recording = state.recordings.get(number) else fail Rejection.missing
+      "OK {recording.basis.map(basis_line) else "unrecorded"}"
+    }
     :auto_divert => if state.is_auto_diverting { "OK on" } else { "OK off" }
     :yard => {
       policy = state.policy()
@@ -57,13 +61,17 @@ fn listing(lines: [Text]) -> Text {
   reply
 }
 
-// With CLASS before it, the line defines the same class again.
+// The line has the form that CLASS takes.
 fn class_line(class: Class) -> Text {
   spacings = class.spacings.map(range => "{range.low}-{range.high}").join(",")
-  var line = "{class.name} spacings={spacings} gross={class.limits.gross} axle={class.limits.axle}"
-  if class.limits.tandem is some(limit) { line.add(" tandem={limit}") }
-  if class.limits.tridem is some(limit) { line.add(" tridem={limit}") }
-  line
+  "{class.name} spacings={spacings} {limit_fields(class.limits)}"
+}
+
+fn limit_fields(limits: Limits) -> Text {
+  var fields = "gross={limits.gross} axle={limits.axle}"
+  if limits.tandem is some(limit) { fields.add(" tandem={limit}") }
+  if limits.tridem is some(limit) { fields.add(" tridem={limit}") }
+  fields
 }
 
 fn status_line(state: State) -> Text {
@@ -126,6 +134,11 @@ fn finding_word(finding: Finding) -> Text {
     :over_group(number) => "group:{number}"
     :misdeclared => "misdeclared"
   }
+}
+
+fn basis_line(basis: Basis) -> Text {
+  class = basis.class.map(it => " class={it.name} {limit_fields(it.limits)}") else ""
+  "tolerance={basis.tolerance}{class}"
 }
 
 fn signal_line(signal: Signal) -> Text {

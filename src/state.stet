@@ -10,7 +10,7 @@ import ./scale { measure }
 import ./sensors { Signal }
 import ./trucks { Truck }
 import ./units { Kilograms, Name, TruckId, WeighingNumber }
-import ./verdicts { judge, Policy }
+import ./verdicts { Basis, judge, Policy }
 import ./yard { Action, Order, Stay }
 
 const max_classes = 200
@@ -20,7 +20,10 @@ const max_parked = 100
 pub data Entry { taken: Moment, weighing: Weighing }
 
 // What a weighing was worked out from. It can be long, so a poll doesn't read it.
-pub data Recording { signals: List<Signal> }
+pub data Recording {
+  signals: List<Signal>,
+  basis: Basis?,  // Earlier builds didn't save one.
+}
 
 // The lane is saved along with its records, so a restart finds each truck where it was.
 pub type State {
@@ -199,7 +202,8 @@ fn State.step(edit self, edit time_left: Duration, policy: Policy, now: Moment) 
     :moved_on => {}
     :weighed(weighing, signals) => {
       @weighings.insert(weighing.number, Entry { taken: now, weighing })
-      @recordings.insert(weighing.number, Recording { signals })
+      basis = policy.basis_of(weighing.verdict)
+      @recordings.insert(weighing.number, Recording { signals, basis })
       if @should_divert(weighing) {
         @divert(weighing.number) catch _ { panic("the truck is waiting, and there's room") }
       }
@@ -403,13 +407,15 @@ spec fn State.is_recorded(self, number: WeighingNumber) -> Bool {
     and if @outcomes.row(number) == :passed { entry.weighing.verdict.is_pass() }
 }
 
-// Each new weighing is the verdict on the signals that are saved with it.
+// Each new weighing is that policy's verdict on the signals that are saved with it, and its basis
+// is saved too.
 pub spec fn State.has_judged_since(self, before: State, policy: Policy) -> Bool {
   every number: WeighingNumber {
     if before.weighings.row(number) is none and @weighings.row(number) is some(entry) {
       @recordings.row(number) is some(recording)
         and entry.weighing.verdict
           == judge(measure(recording.signals), entry.weighing.declaration, policy)
+        and recording.basis == policy.basis_of(entry.weighing.verdict)
     }
   }
 }

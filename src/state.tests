@@ -23,6 +23,7 @@ test "a weighing's records can't be changed or removed" {
   first = WeighingNumber(1)
   expect not is_allowed(state => _ = state.weighings.update(first, entry => entry.taken += 1s))
   expect not is_allowed(state => state.recordings.remove(first))
+  expect not is_allowed(state => _ = state.recordings.update(first, row => row.basis = none))
   expect not is_allowed(state => state.outcomes.put(first, :passed))
 }
 

@@ -29,6 +29,10 @@ pub spec fn Policy.allows(
     }
 }
 
+// The part of a policy that one vehicle was judged by. There's no class if none fitted, or if the
+// weighing was invalid.
+pub data Basis { tolerance: Kilograms, class: Class? }
+
 // Axles and groups are numbered from 1, at the front.
 pub type Finding =
   | unclassified
@@ -114,6 +118,30 @@ fn inspect(measured: Measurement, declaration: Declaration, policy: Policy) -> R
 
 fn Policy.class_of(self, measured: Measurement) -> Class? {
   @classes.first_where(class => class.fits(measured.spacings))
+}
+
+// The verdict has to be one that this policy gave.
+pub fn Policy.basis_of(self, verdict: Verdict) -> Basis {
+  class = if verdict is :weighed(report) { @class_of(report.measured) } else { none }
+  Basis { tolerance: @tolerance, class }
+}
+
+// The basis comes from the policy, and is enough to reach the very same verdict again.
+pub proof fn a_basis_explains_its_verdict(
+  reading: Reading,
+  declaration: Declaration,
+  policy: Policy,
+) {
+  spec verdict = judge(reading, declaration, policy)
+  spec basis = policy.basis_of(verdict)
+  claim basis.tolerance == policy.tolerance
+  claim if basis.class is some(class) {
+    policy.classes.has(class)
+      and (verdict is :weighed(report) and report.class == class.name)
+      and verdict == judge(reading, declaration, Policy { ..policy, classes: [class] })
+  } else {
+    verdict == judge(reading, declaration, Policy { ..policy, classes: [] })
+  }
 }
 
 // Compares an earlier weighing with the class that it fits under this policy.

@@ -114,6 +114,7 @@ held+=' axles=6000,9000,9000,9000,9000 spacings=3600,5700,1310,1310 groups=1:600
 taken='time=2027-01-07T17:52:33.028Z'
 expect_reply 'WEIGHING 1' "OK 1 truck=1 plate=A $held speed=5.0 outcome=diverted $taken"
 expect_reply 'WEIGHING 2' "OK 2 truck=2 plate=B $held speed=5.0 outcome=waiting $taken"
+expect_reply 'LIMITS 2' 'OK unrecorded'
 expect_reply YARD 'OK 0'
 expect_reply 'ACTIONS 1' 'OK 0'
 expect_reply 'RECALL 1' 'ERR gone'
@@ -178,12 +179,14 @@ expect_listing CLASSES 1 "semi5 $ranges $limits"
 passed='declared=40000 verdict=pass class=semi5 gross=40000 axles=6000,10000,8000,8000,8000'
 passed+=' spacings=3600,5700,1310,1310 groups=1:6000,1:10000,3:24000 speed=5.0 outcome=passed'
 expect_reply 'WEIGHING 1' "OK 1 truck=1 plate=A $passed time=2027-01-07T21:09:46.856Z"
+expect_reply 'LIMITS 1' 'OK unrecorded'
 
 semi='tare=14000 cargo=26000 spacings=3600,5700,1310,1310 speed=5'
 expect_reply "TRUCK B $semi axles=6000,10000,8000,8000,8000" 'OK 2'
 expect_reply "TRUCK C $semi axles=3000,4000,11000,11000,11000" 'OK 3'
 expect_reply 'ADVANCE 60000' OK
 expect_reply 'WEIGHING 2' "OK 2 truck=2 plate=B $passed time=*"
+expect_reply 'LIMITS 2' "OK tolerance=200 class=semi5 $limits"
 expect_reply 'WEIGHING 3' 'OK 3 * verdict=pass class=semi5 * groups=1:3000,1:4000,3:33000 *'
 stop_server
 
@@ -206,6 +209,8 @@ expect_reply STATUS 'OK lane=empty * queued=0 weighings=1001'
 expect_reply 'WEIGHING 1' 'OK 1 * class=c20000 gross=20000000 * speed=0.1 *'
 expect_listing 'POLL 901' 100 '* fault=reversed axle_count=20 outcome=waved *'
 expect_listing 'SIGNALS 1001' 1322 '[0-9]* *'
+expect_reply 'LIMITS 1' 'OK tolerance=200 class=c20000 gross=1 axle=1'
+expect_reply 'LIMITS 1001' 'OK tolerance=200'
 stop_server
 
 # A full yard of the largest trucks behind a full queue, and a stay with the most corrections.
