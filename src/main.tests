@@ -1004,6 +1004,8 @@ test "a shift at the desk goes as its owner described it" {
     leave_out_a_limit_at_the_edge_of_a_group()
     leave_a_release_standing()
     loosen_a_class_for_one_truck()
+    look_up_a_truck_that_was_sent_twice()
+    leave_a_recalled_truck_unlisted()
   })
 }
 
@@ -1052,6 +1054,27 @@ fn loosen_a_class_for_one_truck() {
   expect send("LIMITS 4") == "ERR missing" and send("LIMITS 0") == "ERR missing"
   expect send("LIMITS x") == "ERR bad number"
   expect send("LIMITS") == "ERR args" and send("LIMITS 2 3") == "ERR args"
+}
+
+fn look_up_a_truck_that_was_sent_twice() {
+  expect send("QUEUE") == "OK 0"
+  send_all([lawful("B"), heavy("C"), heavy("C")])
+  twins = "3 plate=C declared=42000\n4 plate=C declared=42000"
+  all_three = "OK 3\n2 plate=B declared=40000\n{twins}"
+  expect send("QUEUE") == all_three
+
+  send_all(["ADVANCE 10000"])
+  expect status_of("lane") == "crossing" and send("QUEUE") == all_three
+
+  send_all(["ADVANCE 60000"])
+  expect weighing_has(4, "plate=B findings=unclassified outcome=waiting")
+  expect send("LIMITS 4") == "OK tolerance=200" and send("QUEUE") == "OK 2\n{twins}"
+}
+
+fn leave_a_recalled_truck_unlisted() {
+  send_all(["DIVERT 4", "RECALL 4", "TURNBACK truck=3"])
+  expect send("STATUS") == status_while_approaching(truck: 2, queued: 1, weighings: 4)
+  expect send("QUEUE") == "OK 1\n4 plate=C declared=42000" and send("QUEUE 1") == "ERR args"
 }
 
 // ## Real time
