@@ -60,6 +60,10 @@ fn Day.add_truck(edit self) {
   @queue.push(@sent.size)
 }
 
+fn Day.can_turn_back(self, id: Int) -> Bool {
+  not @turned_back.has(id) and not @expected.any(weighing => weighing.truck == id)
+}
+
 // It's often about the truck that's coming, but may name any truck, or none.
 fn Day.turn_back(edit self) {
   any_id = Sim.below(@sent.size + 2)
@@ -67,7 +71,7 @@ fn Day.turn_back(edit self) {
   reply = send(edit @state, "TURNBACK truck={id}")
   if not (1 <= id <= @sent.size) {
     expect reply == "ERR missing"
-  } else if @turned_back.has(id) or @expected.any(weighing => weighing.truck == id) {
+  } else if not @can_turn_back(id) {
     expect reply == "ERR gone"
   } else {
     expect reply == "OK"
@@ -260,6 +264,7 @@ fn Day.check(edit self) {
   expect number(status, "queued") == @queue.size + @recalled.size
   if lane == "empty" { expect number(status, "queued") == 0 }
   @check_release(status)
+  @check_queue()
   @check_yard()
 }
 
@@ -269,6 +274,17 @@ fn Day.check_release(edit self, status: Str) {
   is_standing = @released.has(latest) and @outcomes.last() == "waiting"
   expect status.ends_with(" weighings={latest}{if is_standing { " release={latest}" } else { "" }}")
   @shown_release = field(status, "release")?.to_int()
+}
+
+fn Day.check_queue(edit self) {
+  var lines = List<Text>()
+  for index, sent in @sent {
+    if @can_turn_back(index + 1) {
+      lines.push("\n{index + 1} plate={sent.plate} declared={sent.tare + sent.cargo}")
+    }
+  }
+
+  expect send(edit @state, "QUEUE") == "OK {lines.size}{lines.join("")}"
 }
 
 fn Day.check_yard(edit self) {
