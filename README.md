@@ -54,6 +54,7 @@ followed by n lines. Weights are in kg, lengths in mm, speeds in km/h and times 
 | `TOLERANCE [KG]` | Shows or sets how far the gross weight may be from the declared tare plus cargo |
 | `TRUCK plate tare=KG cargo=KG axles=KG,… spacings=MM,… speed=KMH [script=STEP,…]` | Queues a truck, and replies with its id. `tare` and `cargo` are what it declares, and `axles` is what it really weighs |
 | `TURNBACK truck=ID` | Takes out a truck that hasn't had its first weighing, for good, whether it's queued, driving up or on the strips |
+| `QUEUE` | Lists the trucks that `TURNBACK truck=ID` would accept, lowest id first, as in `2 plate=B declared=40000` |
 | `ADVANCE MS` | Moves the lane ahead, by up to a day |
 | `STATUS` | Shows the lane, the loop and the barrier. From a `RELEASE n` until that truck sets off, or is reweighed or diverted, it ends with `release=n` |
 | `WEIGHING n`, `POLL n` | Shows weighing n, or lists up to 100 that came after it |
@@ -175,6 +176,7 @@ or hyphens.
 **The queue**
 - `TURNBACK truck=ID` is accepted exactly when that truck is still here and has no weighing. It's
   then gone: it never gets a weighing or reaches the barrier, and its id is never given again.
+- Those are just the trucks that are found for `QUEUE`. Their order and their lines are only tested.
 - Every other truck keeps its turn. A queued truck never enters the lane ahead of an earlier one, or
   of a recalled one. Recalled trucks enter from the front of their own line. That a recall joins the
   back of that line is only tested.

@@ -182,6 +182,12 @@ pub spec fn Lane.is_valid(self) -> Bool {
 
 pub fn Lane.is_loop_occupied(self) -> Bool { @scale.is_loop_occupied() }
 
+// The truck that's here on its way to its first weighing, if any.
+pub fn Lane.unweighed(self) -> Visit? {
+  :approaching(visit) | :crossing(visit) = @stage else return none
+  if visit.reweigh_of is none { visit } else { none }
+}
+
 pub fn Lane.barrier_motion(self) -> Motion {
   claim if @is_loop_occupied() { result is not :lowering }
 
@@ -277,8 +283,7 @@ pub fn Lane.turn_back(edit self, id: TruckId) -> Bool {
     identical(self, old self)
   }
 
-  :approaching(visit) | :crossing(visit) = @stage else return false
-  if visit.id != id or visit.reweigh_of is not none { return false }
+  if @unweighed()?.id != id { return false }
 
   @stage = :empty
   @countdown = none

@@ -15,6 +15,7 @@ pub type Request = query(Query) | command(Command)
 pub type Query =
   | classes
   | status
+  | queue
   | weighing(WeighingNumber)
   | poll(after: WeighingNumber)
   | signals(WeighingNumber)
@@ -55,6 +56,7 @@ pub fn parse(line: [u8]) -> Request {
     ["DIVERT", number] => :command(:divert(parse_number(number)))
     ["BARRIER", mode] => :command(:set_mode(Mode.from_name(mode) else fail Rejection.bad("mode")))
     ["STATUS"] => :query(:status)
+    ["QUEUE"] => :query(:queue)
     ["WEIGHING", number] => :query(:weighing(parse_number(number)))
     ["POLL", after] => :query(:poll(parse_number(after)))
     ["SIGNALS", number] => :query(:signals(parse_number(number)))
@@ -77,7 +79,7 @@ pub fn parse(line: [u8]) -> Request {
 fn is_command(word: Str) -> Bool {
   word is "CLASS" | "UNCLASS" | "CLASSES" | "TRUCK" | "ADVANCE" | "STATUS" | "WEIGHING" | "POLL"
     | "SIGNALS" | "TOLERANCE" | "REWEIGH" | "RELEASE" | "DIVERT" | "BARRIER" | "AUTODIVERT" | "YARD"
-    | "AMEND" | "RELOAD" | "RECALL" | "TURNBACK" | "ACTIONS" | "LIMITS"
+    | "AMEND" | "RELOAD" | "RECALL" | "TURNBACK" | "ACTIONS" | "LIMITS" | "QUEUE"
 }
 
 fn parse_name(word: Str) -> Name { Name.of(word) else fail Rejection.bad("name") }

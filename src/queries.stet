@@ -1,6 +1,6 @@
 // The requests that only read, and how their answers are written.
 import ./classes { Class, Limits }
-import ./lane { Outcome, Weighing }
+import ./lane { Outcome, Visit, Weighing }
 import ./protocol { Query }
 import ./rejection { Rejection }
 import ./sensors { Signal }
@@ -24,6 +24,7 @@ pub fn run(state: State, query: Query) -> Text {
     :classes => listing(state.all_classes().map(class_line))
     :tolerance => "OK {state.tolerance}"
     :status => "OK {status_line(state)}"
+    :queue => listing(state.unweighed().map(queue_line))
     :weighing(number) => {
       entry = state.weighings.get(number) else fail Rejection.missing
       "OK {weighing_line(entry, state.outcomes.get(number))}"
@@ -92,6 +93,10 @@ fn status_line(state: State) -> Text {
   }
 
   line
+}
+
+fn queue_line(visit: Visit) -> Text {
+  "{visit.id} plate={visit.truck.plate} declared={visit.truck.declaration.gross()}"
 }
 
 // ## Weighings

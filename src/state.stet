@@ -271,6 +271,20 @@ pub fn State.divert(edit self, number: WeighingNumber) {
 // The outcome is recorded when the truck drives out, since until then it can still be held.
 pub fn State.release(edit self, number: WeighingNumber) { @lane.release(number) }
 
+// The trucks that `turn_back` would take out, in the order of their ids.
+pub fn State.unweighed(self) -> List<Visit> {
+  claim if @has_valid_lane() and @has_each_truck_once() {
+    every visit: Visit {
+      result.has(visit) == (@holds(visit) and not @has_weighed(visit.id))
+    }
+  }
+
+  queued = @queue.all().to_list().map(((id, truck)) => Visit { id, truck })
+
+  // One that's in the lane came from the front of the queue.
+  if @lane.unweighed() is some(first) { [first] + queued } else { queued }
+}
+
 // Takes out a truck that hasn't had its first weighing. Nothing is recorded.
 pub fn State.turn_back(edit self, id: TruckId) {
   claim if (old self).has_valid_lane() and (old self).has_each_truck_once() {

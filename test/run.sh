@@ -241,8 +241,10 @@ start_server --data large --manual
 for id in $(seq 2103 3103); do expect_reply "$truck speed=200 script=$script" "OK $id"; done
 expect_reply 'ADVANCE 200000' OK
 expect_reply STATUS 'OK lane=crossing truck=2103 loop=occupied * queued=1000 weighings=2202'
+expect_listing QUEUE 1001 '[23]* plate=B declared=0'
 for id in $(seq 2600 3102) $(seq 2103 2599); do expect_reply "TURNBACK truck=$id" OK; done
 expect_reply STATUS 'OK lane=approaching truck=3103 loop=clear * queued=0 weighings=2202'
+expect_listing QUEUE 1 '3103 plate=B declared=0'
 expect_reply 'ADVANCE 86400000' OK
 expect_listing 'POLL 2202' 1 '2203 truck=3103 * axle_count=20 outcome=waved *'
 expect_listing 'SIGNALS 2203' 1322 '[0-9]* *'
