@@ -1006,6 +1006,7 @@ test "a shift at the desk goes as its owner described it" {
     loosen_a_class_for_one_truck()
     look_up_a_truck_that_was_sent_twice()
     leave_a_recalled_truck_unlisted()
+    press_enter_too_often()
   })
 }
 
@@ -1075,6 +1076,12 @@ fn leave_a_recalled_truck_unlisted() {
   send_all(["DIVERT 4", "RECALL 4", "TURNBACK truck=3"])
   expect send("STATUS") == status_while_approaching(truck: 2, queued: 1, weighings: 4)
   expect send("QUEUE") == "OK 1\n4 plate=C declared=42000" and send("QUEUE 1") == "ERR args"
+}
+
+fn press_enter_too_often() {
+  expect send("") == "ERR empty" and send("   ") == "ERR empty" and send("TOLERANCE") == "OK 200"
+  reply = write_bytes("client", "HELLO\n", 1s)
+  expect reply.bytes() == "ERR unknown\n" and reply.is_closed()
 }
 
 // ## Real time
