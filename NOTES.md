@@ -79,4 +79,5 @@ None. The owner has settled the earlier ones as they were built, and they're amo
 - `ADVANCE` also works in real time. The `time` of a weighing or an action is always the machine's,
   when it was saved.
 - Sending `TRUCK` again queues another truck, since plates needn't be unique.
+- A line of over 4,096 bytes is `ERR long` and closes the connection, even if it's blank.
 - A connection is closed after 10 minutes of silence.

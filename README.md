@@ -128,6 +128,7 @@ next truck enters as it would any empty lane, with its full time to drive up.
 | `gone` | That weighing's truck is no longer waiting. For an order to the yard, it isn't parked after that very weighing. For `TURNBACK truck=ID`, it has had a weighing or is already turned back |
 | `closed` | A truck can't be released while the barrier is ordered closed |
 | `full` | There are already 200 classes, 1,000 queued trucks or 100 parked ones, or this stay has had 100 amendments and reloads |
+| `empty` | The line has nothing but spaces, tabs or carriage returns. The connection stays open |
 | `unknown`, `long`, `busy` | It isn't a command, it's too long, or there are too many connections. The connection is closed |
 | `down` | The data couldn't be saved or read, and the connection is closed. As when there's no reply, a write may or may not have happened |
 

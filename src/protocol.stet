@@ -40,6 +40,8 @@ pub type Command =
   | yard_order(WeighingNumber, Order)
 
 pub fn parse(line: [u8]) -> Request {
+  if line.all(byte => byte is ' ' | '\t' | '\r') { fail Rejection.empty }
+
   text = line.utf8() else fail Rejection.unknown
   words = text.words().list()
   match words[..] {

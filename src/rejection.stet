@@ -2,6 +2,7 @@
 import ./units { Name }
 
 pub type Rejection =
+  | empty                 // The line is blank.
   | unknown               // There's no such command.
   | args                  // It has too many or too few words, or a field that it doesn't take.
   | bad(field: Text)      // This argument is left out, repeated, malformed or out of range.
@@ -13,6 +14,7 @@ pub type Rejection =
 
 pub fn Rejection.reply(self) -> Text {
   match self {
+    :empty => "ERR empty"
     :unknown => "ERR unknown"
     :args => "ERR args"
     :bad(field) => "ERR bad {field}"
