@@ -53,7 +53,6 @@ pub spec fn Class.forgets_a_group(self) -> Bool {
 pub fn Class.forgotten_limit(self) -> GroupLimit? {
   claim (result is not none) == @forgets_a_group()
 
-  proof unfold @forgets_a_group()
   match (@limits.tandem, @limits.tridem) {
     (none, some(_)) if @could_have_tandem() => :tandem
     (some(_), none) if @could_have_tridem() => :tridem

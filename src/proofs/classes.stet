@@ -32,7 +32,5 @@ proof fn close_axles_share_a_group(spacings: [Int], start: Int, end: Int) {
     close_axles_share_a_group(spacings, start - 1, end)
   } else if end <= spacings.size and spacings[end - 1] <= 1_800 {
     close_axles_share_a_group(spacings, start, end + 1)
-  } else {
-    prove is_group(spacings, start, end)
   }
 }
