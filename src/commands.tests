@@ -50,6 +50,7 @@ type Day {
   recalled: List<Turn> = [],
   parked: List<Int> = [],       // By their weighings.
   turned_back: List<Int> = [],  // Before they were weighed.
+  weighed: Set<Int> = Set(),    // By their ids.
   expected: List<Expected> = [],
   outcomes: List<Text> = [],
 }
@@ -60,9 +61,7 @@ fn Day.add_truck(edit self) {
   @queue.push(@sent.size)
 }
 
-fn Day.can_turn_back(self, id: Int) -> Bool {
-  not @turned_back.has(id) and not @expected.any(weighing => weighing.truck == id)
-}
+fn Day.can_turn_back(self, id: Int) -> Bool { not @turned_back.has(id) and not @weighed.has(id) }
 
 // It's often about the truck that's coming, but may name any truck, or none.
 fn Day.turn_back(edit self) {
@@ -221,6 +220,7 @@ fn Day.expect_weighing(edit self) {
   is_pass = field(line, "verdict") == "pass"
   @expected.push(Expected { truck, crossing, line, limits: @table.limits(crossing) })
   @check_limits(@expected.size)
+  _ = @weighed.add(truck)
   @outcomes.push("waiting")
   if @is_auto_diverting and not is_pass and @mode != "open" and @parked.size < 100 {
     @park(@expected.size)
