@@ -105,6 +105,7 @@ pub fn State.policy(self) -> Policy {
 
 // Adds a class, or replaces the one that has its name.
 pub fn State.put_class(edit self, class: Class) {
+  claim identical(self, State { ..old self, classes: @classes })
   claim if old @has_valid_classes() { @has_valid_classes() }
   claim if succeeds {
     @classes.row(class.name) == class and not class.forgets_a_group()
