@@ -55,7 +55,7 @@ None. The owner has settled the earlier ones as they were built, and they're amo
   or lower, and the truck leaves at 10 km/h once it's fully up.
 - A reweighed truck goes ahead of the queue, and crosses at 5 km/h without its script. A truck that
   passed can be reweighed or diverted too, until it sets off.
-- A release stands until its truck has gone, or is reweighed or diverted. `BARRIER closed` only
+- A release stands until its truck sets off, or is reweighed or diverted. `BARRIER closed` only
   delays it. `STATUS` shows it even for a truck that passed.
 - `RELEASE` never sets a truck off by itself, because of rule 14. If the arm is already all the way
   up, the truck goes at the next tick, `ADVANCE` or other order that leaves it free to.

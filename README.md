@@ -17,7 +17,7 @@ in an inspection yard, corrected and weighed again.
     tmp/main --port 7000
 
 It listens on 127.0.0.1, with no sign-in, and saves everything in `--data DIR` (`data` by default).
-It opens any earlier build's data, but they can't read the limits that it saves with a weighing.
+It opens earlier builds' data, but once it has weighed a truck, they refuse to open its own.
 The lane runs in real time. With `--manual`, time in the lane passes only by `ADVANCE`.
 
 Connect with a client such as `nc 127.0.0.1 7000`, and type the lines that are marked `>`:
@@ -101,8 +101,8 @@ an open barrier), `reweighed` or `diverted`.
 
     OK tolerance=200 class=semi5 gross=40000 axle=11500 tandem=18000 tridem=24000
 
-A group limit that the class didn't have is left out. If no class fitted, or the weighing is invalid,
-it ends after the tolerance. A weighing from before limits were saved answers `OK unrecorded`.
+A group limit that the class didn't have is left out. If no class fitted, or the weighing is
+invalid, it ends after the tolerance. One from before limits were saved answers `OK unrecorded`.
 
 **A line of `YARD`** looks like this:
 
@@ -177,7 +177,8 @@ or hyphens.
 **The queue**
 - `TURNBACK truck=ID` is accepted exactly when that truck is still here and has no weighing. It's
   then gone: it never gets a weighing or reaches the barrier, and its id is never given again.
-- Those are just the trucks that are found for `QUEUE`. Their order and their lines are only tested.
+- `QUEUE` finds exactly the trucks that `TURNBACK truck=ID` would accept. That its reply has one
+  line for each, lowest id first, is only tested.
 - Every other truck keeps its turn. A queued truck never enters the lane ahead of an earlier one, or
   of a recalled one. Recalled trucks enter from the front of their own line. That a recall joins the
   back of that line is only tested.
@@ -204,7 +205,8 @@ or hyphens.
   pass. It's `released` only by `RELEASE`, `waved` only by `BARRIER open`, `reweighed` only by
   `REWEIGH`, and `diverted` only by `DIVERT` or `AUTODIVERT on`.
 - No change edits or removes a saved weighing, its signals, its limits, its outcome or its actions,
-  or leaves a weighing unrecorded. That's also checked on every change, which isn't saved if it fails.
+  or leaves a weighing unrecorded. That's also checked on every change, which isn't saved if it
+  fails.
 
 ## Where the proofs stop
 
@@ -248,7 +250,8 @@ or hyphens.
 
 src/commands.tests plays random days, with changing classes and trucks of two to seven axles that
 stop, reverse and change speed, and are parked, corrected, recalled and turned back. It compares
-every weighing, the yard and the actions with the model in src/model.tests.
+every weighing and its limits, the release in `STATUS`, the queue, the yard and the actions with the
+model in src/model.tests.
 
 ## The code
 
