@@ -5,6 +5,7 @@ import ./model {
   joined, ModelClass, random_borderline_class, random_class, random_truck, Sent, Table,
 }
 import ./queries
+import ./replies { value_of, without_time }
 
 // Handles a request as talk.stet does, but without a disk. A rejected request's draft is dropped.
 fn send(edit state: State, line: Str) -> Text {
@@ -21,12 +22,8 @@ fn respond(edit state: State, line: Str) -> Text {
   }
 }
 
-fn field(line: Str, key: Str) -> Text? {
-  line.words().filter_map(word => word.strip_prefix("{key}=").map(value => Text(value))).first()
-}
-
-fn number(line: Str, key: Str) -> Int {
-  field(line, key)?.to_int() else panic("{line} has no {key}")
+fn number_of(key: Str, line: Str) -> Int {
+  value_of(key, line)?.to_int() else panic("{line} has no {key}")
 }
 
 // A truck that's due to be weighed.
@@ -217,7 +214,7 @@ fn Day.expect_weighing(edit self) {
   earlier = reweigh_of.map(weighing => " reweigh_of={weighing}") else ""
   line = "{@expected.size + 1} truck={truck} plate={sent.plate}{earlier} "
     + "declared={sent.tare + sent.cargo} verdict={@table.verdict(crossing)}"
-  is_pass = field(line, "verdict") == "pass"
+  is_pass = value_of("verdict", line) == "pass"
   @expected.push(Expected { truck, crossing, line, limits: @table.limits(crossing) })
   @check_limits(@expected.size)
   _ = @weighed.add(truck)
@@ -230,7 +227,7 @@ fn Day.expect_weighing(edit self) {
 // The outcome that a waiting truck gets if it sets off now, or none if it mustn't.
 fn Day.way_out(self, weighing: Int) -> Text? {
   if @mode == "closed" { return none }
-  if field(@expected[weighing - 1].line, "verdict") == "pass" { return "passed" }
+  if value_of("verdict", @expected[weighing - 1].line) == "pass" { return "passed" }
   if @released.has(weighing) { return "released" }
   if @mode == "open" { "waved" } else { none }
 }
@@ -241,28 +238,28 @@ fn Day.check(edit self) {
   expect lines.size >= @expected.size
   for index, line in lines {
     if index == @expected.size { @expect_weighing() }
-    if @outcomes[index] == "waiting" and field(line, "outcome") != "waiting" {
+    if @outcomes[index] == "waiting" and value_of("outcome", line) != "waiting" {
       @outcomes[index] = @way_out(index + 1) else panic("it got out: {line}")
-      expect field(line, "verdict") == "pass" or @mode == "open" or @shown_release == index + 1
+      expect value_of("verdict", line) == "pass" or @mode == "open" or @shown_release == index + 1
     }
 
-    expect line.cut_text(" time=").0 == "{@expected[index].line} outcome={@outcomes[index]}"
+    expect without_time(line) == "{@expected[index].line} outcome={@outcomes[index]}"
   }
 
   status = send(edit @state, "STATUS")
-  lane = field(status, "lane")
-  expect field(status, "mode") == @mode and number(status, "weighings") == lines.size
+  lane = value_of("lane", status)
+  expect value_of("mode", status) == @mode and number_of("weighings", status) == lines.size
   expect @outcomes.count(outcome => outcome == "waiting") == if lane == "waiting" { 1 } else { 0 }
-  expect (field(status, "loop") == "occupied") == (lane == "crossing" or lane == "leaving")
-  if field(status, "loop") == "occupied" { expect field(status, "barrier") != "lowering" }
-  if lane == "leaving" { expect field(status, "barrier") == "up" }
+  expect (value_of("loop", status) == "occupied") == (lane == "crossing" or lane == "leaving")
+  if value_of("loop", status) == "occupied" { expect value_of("barrier", status) != "lowering" }
+  if lane == "leaving" { expect value_of("barrier", status) == "up" }
   if lane == "approaching" or lane == "crossing" {
     @coming = @next_turn()
-    expect @coming?.truck == number(status, "truck")
+    expect @coming?.truck == number_of("truck", status)
   }
 
-  expect number(status, "queued") == @queue.size + @recalled.size
-  if lane == "empty" { expect number(status, "queued") == 0 }
+  expect number_of("queued", status) == @queue.size + @recalled.size
+  if lane == "empty" { expect number_of("queued", status) == 0 }
   @check_release(status)
   @check_queue()
   @check_yard()
@@ -273,7 +270,7 @@ fn Day.check_release(edit self, status: Str) {
   latest = @outcomes.size
   is_standing = @released.has(latest) and @outcomes.last() == "waiting"
   expect status.ends_with(" weighings={latest}{if is_standing { " release={latest}" } else { "" }}")
-  @shown_release = field(status, "release")?.to_int()
+  @shown_release = value_of("release", status)?.to_int()
 }
 
 fn Day.check_queue(edit self) {

@@ -1,18 +1,16 @@
 // These tests run the real main on a simulated network, disk and clock.
 import tasks
 import server/scenarios {
-  checkpoint, close, kill, power_loss, send_sigterm, set_disk_fault, start, wait, write_bytes,
+  checkpoint, close, power_loss, send_sigterm, set_disk_fault, start, wait, write_bytes,
 }
+import ./replies { values_of, without_time }
+import ./scenes/client {
+  actions, kill_and_restart, outcomes, park, send, send_all, send_as, status_of,
+  status_while_approaching, weighing_has,
+}
+import ./scenes/requests { good_truck, heavy, lawful, other_truck, rigid, semi, semi5 }
 
 with scenarios
-
-const rigid = "rigid spacings=3000-6000 gross=18000 axle=11500"
-
-const semi =
-  "semi spacings=3000-4000,5000-7000,1200-1500,1200-1500 gross=40000 axle=11500 " + "tridem=24000"
-
-// It passes as a rigid. It's weighed 13.5 s after it sets off, and is gone 5.88 s after that.
-const good_truck = "TRUCK OK-1 tare=7000 cargo=9000 axles=6000,10000 spacings=4000 speed=3.6"
 
 // Time in the lane passes only by ADVANCE, so that a test can stop it at an exact moment.
 fn with_server(scenario: fn()) {
@@ -20,31 +18,6 @@ fn with_server(scenario: fn()) {
 }
 
 fn in_real_time(scenario: fn()) { scenarios.run(main, settings: ["--port", "8090"], scenario) }
-
-// Sends a request on the named connection, which stays open. Returns the reply, which is empty if
-// there wasn't one.
-fn send_as(connection: Str, request: Str) -> Text {
-  write_bytes(connection, "{request}\n", 10s).bytes().utf8_lossy().trim_end()
-}
-
-fn send(request: Str) -> Text { send_as("client", request) }
-
-fn send_all(requests: [Str]) {
-  for request in requests { expect send(request).starts_with("OK") }
-}
-
-fn kill_and_restart() {
-  kill()
-  start([])
-  close("client")
-}
-
-// Returns the value of that field in each of the reply's lines that has it.
-fn values_of(key: Str, reply: Str) -> List<Text> {
-  reply.words().filter_map(word => word.strip_prefix("{key}=").map(value => Text(value)))
-}
-
-fn without_time(line: Str) -> Text { line.cut_text(" time=").0 }
 
 // ## Connections
 
@@ -209,8 +182,7 @@ test "slowing between two axles hides a tridem, until the truck is reweighed" {
     truck = "TRUCK A tare=14000 cargo=26000 axles=6000,7000,9000,9000,9000 "
       + "spacings=3600,5700,1310,1310 speed=5"
     send_all([
-      "CLASS semi5 spacings=3000-4200,4500-8000,1000-2100,1000-2100 gross=40000 axle=11500 "
-        + "tandem=18000 tridem=24000",
+      "CLASS {semi5}",
       "BARRIER closed",
       "{truck} script=to:9800,speed:3,to:10610,speed:5",
       "ADVANCE 60000",
@@ -328,10 +300,6 @@ test "a bad truck or number is told what's wrong with it" {
 }
 
 // ## An operator's orders
-
-fn status_of(key: Str) -> Text { values_of(key, send("STATUS")).join(",") }
-
-fn outcomes() -> List<Text> { values_of("outcome", send("POLL 0")) }
 
 test "a reweigh comes before the queue, and is a new weighing of the same truck" {
   with_server(() => {
@@ -484,13 +452,6 @@ test "a full yard leaves a truck waiting, and it can still be released" {
     expect values_of("outcome", send("WEIGHING 101")) == ["released"]
   })
 }
-
-// Parks that many trucks, which no class fits, on a new server.
-fn park(count: Int) {
-  for n in 1..=count { send_all([good_truck, "ADVANCE 60000", "DIVERT {n}"]) }
-}
-
-fn actions(number: Int) -> List<Text> { send("ACTIONS {number}").lines().map(without_time) }
 
 test "recalled trucks come in the order of their recall, after a reweigh and before the queue" {
   with_server(() => {
@@ -728,7 +689,7 @@ test "the queue moves on by itself in real time" {
 // These are the owner's cases. Each one carries on from the last.
 test "a day in the yard goes as its owner described it" {
   with_server(() => {
-    send_all([semi5])
+    send_all(["CLASS {semi5}"])
     park_two_of_three()
     correct_a_truck_twice()
     recall_across_a_crash()
@@ -737,26 +698,6 @@ test "a day in the yard goes as its owner described it" {
     wave_a_truck_through()
     fill_the_yard()
   })
-}
-
-const semi5 = "CLASS semi5 spacings=3000-4200,4500-8000,1000-2100,1000-2100 gross=40000 axle=11500 "
-  + "tandem=18000 tridem=24000"
-
-fn five_axles(plate: Str, load: Str) -> Text {
-  "TRUCK {plate} tare=14000 spacings=3600,5700,1310,1310 speed=5 {load}"
-}
-
-fn heavy(plate: Str) -> Text {
-  five_axles(plate, "cargo=28000 axles=6000,9000,9000,9000,9000")
-}
-
-fn lawful(plate: Str) -> Text {
-  five_axles(plate, "cargo=26000 axles=6000,10000,8000,8000,8000")
-}
-
-fn weighing_has(number: Int, fields: Str) -> Bool {
-  reply = send("WEIGHING {number}")
-  fields.words().all(field => reply.words().has(field))
 }
 
 fn park_two_of_three() {
@@ -804,13 +745,13 @@ fn recall_across_a_crash() {
 
 fn change_the_class_and_turn_back() {
   send_all([heavy("F"), "ADVANCE 60000"])
-  send_all([semi5.replace("gross=40000 axle=11500", "gross=44000 axle=8500")])
+  send_all(["CLASS {semi5.replace("gross=40000 axle=11500", "gross=44000 axle=8500")}"])
   expect send("YARD") == """
     OK 1
     9 truck=6 plate=F declared=42000 over=axle:2:500,axle:3:500,axle:4:500,axle:5:500,group:3:3000
     """
 
-  send_all([semi5])
+  send_all(["CLASS {semi5}"])
   expect send("RELOAD 9 axles=6000,9000") == "ERR bad axles"
   expect send("AMEND 9 tare=14000") == "ERR bad cargo"
   expect send("RELEASE 9") == "ERR gone" and send("RECALL 99") == "ERR missing"
@@ -854,7 +795,7 @@ fn fill_the_yard() {
 // These are the owner's cases. Each one carries on from the last.
 test "unweighed trucks are turned back as the owner described it" {
   with_server(() => {
-    send_all([semi5])
+    send_all(["CLASS {semi5}"])
     turn_back_from_the_queue()
     turn_back_from_the_lane()
     refuse_a_truck_that_was_weighed()
@@ -862,11 +803,6 @@ test "unweighed trucks are turned back as the owner described it" {
     refuse_bad_ids()
     free_a_place_in_a_full_queue()
   })
-}
-
-fn status_while_approaching(truck: Int, queued: Int, weighings: Int) -> Text {
-  "OK lane=approaching truck={truck} loop=clear barrier=down mode=auto queued={queued} "
-    + "weighings={weighings}"
 }
 
 fn turn_back_from_the_queue() {
@@ -942,8 +878,6 @@ test "a bad turnback is told what's wrong with it, and changes nothing" {
     expect send("STATUS") == status_while_approaching(truck: 1, queued: 1, weighings: 0)
   })
 }
-
-const other_truck = "TRUCK OK-2 tare=7000 cargo=9000 axles=6100,9900 spacings=4000 speed=3.6"
 
 // These times find the first truck approaching, on the loop, with an axle between the strips, with
 // one and then both past them, and about to clear the loop.
@@ -1034,14 +968,14 @@ test "a shift at the desk goes as its owner described it" {
 }
 
 fn forget_a_group_limit() {
-  no_tridem = semi5.replace(" tridem=24000", "")
+  no_tridem = "CLASS {semi5}".replace(" tridem=24000", "")
   expect send(no_tridem) == "ERR bad tridem"
-  expect send(semi5.replace(" tandem=18000", "")) == "ERR bad tandem"
+  expect send("CLASS {semi5}".replace(" tandem=18000", "")) == "ERR bad tandem"
   expect send("CLASSES") == "OK 0"
 
-  expect send(no_tridem.replace(" tandem=18000", "")) == "OK" and send(semi5) == "OK"
+  expect send(no_tridem.replace(" tandem=18000", "")) == "OK" and send("CLASS {semi5}") == "OK"
   expect send(no_tridem) == "ERR bad tridem"
-  expect send("CLASSES") == "OK 1\n{semi5.trim_prefix("CLASS ")}"
+  expect send("CLASSES") == "OK 1\n{semi5}"
 }
 
 fn leave_out_a_limit_at_the_edge_of_a_group() {
@@ -1064,10 +998,10 @@ fn leave_a_release_standing() {
 
 fn loosen_a_class_for_one_truck() {
   loose = semi5.replace("gross=40000", "gross=50000").replace("tridem=24000", "tridem=30000")
-  send_all(["BARRIER auto", "TOLERANCE 500", loose, "REWEIGH 2", "ADVANCE 60000"])
+  send_all(["BARRIER auto", "TOLERANCE 500", "CLASS {loose}", "REWEIGH 2", "ADVANCE 60000"])
   expect weighing_has(3, "verdict=pass outcome=passed")
 
-  send_all([semi5, "TOLERANCE 200"])
+  send_all(["CLASS {semi5}", "TOLERANCE 200"])
   kill_and_restart()
   expect send("LIMITS 2")
     == "OK tolerance=200 class=semi5 gross=40000 axle=11500 tandem=18000 tridem=24000"
