@@ -1,303 +1,23 @@
 // These tests run the real main on a simulated network, disk and clock.
 import tasks
 import server/scenarios {
-  checkpoint, close, power_loss, send_sigterm, set_disk_fault, start, wait, write_bytes,
+  checkpoint, power_loss, send_sigterm, set_disk_fault, start, wait, write_bytes,
 }
-import ./replies { values_of, without_time }
+import ./replies { values_of }
 import ./scenes/client {
   actions, kill_and_restart, outcomes, park, send, send_all, send_as, status_of,
   status_while_approaching, weighing_has,
 }
-import ./scenes/requests { good_truck, heavy, lawful, other_truck, rigid, semi, semi5 }
+import ./scenes/requests { good_truck, heavy, lawful, other_truck, rigid, semi5 }
 
 with scenarios
 
 // Time in the lane passes only by ADVANCE, so that a test can stop it at an exact moment.
-fn with_server(scenario: fn()) {
+pub fn with_server(scenario: fn()) {
   scenarios.run(main, settings: ["--port", "8090", "--manual"], scenario)
 }
 
-fn in_real_time(scenario: fn()) { scenarios.run(main, settings: ["--port", "8090"], scenario) }
-
-// ## Connections
-
-test "a line that isn't a command closes the connection, and the lines after it aren't run" {
-  with_server(() => {
-    reply = write_bytes("stranger", "HELLO\nCLASS {rigid}\n", 1s)
-    expect reply.bytes() == "ERR unknown\n"
-    expect reply.is_closed()
-    expect send("CLASSES") == "OK 0"
-  })
-}
-
-const blanks: List<Text> = ["", " ", "\t", "\r"]
-
-// A form feed, a vertical tab, a no-break space, a NUL and a letter.
-const not_blanks: List<Text> = ["\u{c}", "\u{b}", "\u{a0}", "\u{0}", "x"]
-
-test "a line with no command leaves the connection open exactly when it's blank" {
-  with_server(() => {
-    pieces = blanks + not_blanks
-    for first in pieces {
-      for second in pieces {
-        reply = write_bytes("client", "{first}{second}{first}\nTOLERANCE\n", 1s)
-        if blanks.has(first) and blanks.has(second) {
-          expect reply.bytes() == "ERR empty\nOK 200\n" and not reply.is_closed()
-        } else {
-          expect reply.bytes() == "ERR unknown\n" and reply.is_closed()
-        }
-
-        close("client")
-      }
-    }
-  })
-}
-
-test "a line that's too long closes the connection" {
-  with_server(() => {
-    reply = write_bytes("stranger", "CLASS {"a".repeat(5_000)}\n", 1s)
-    expect reply.bytes() == "ERR long\n"
-    expect reply.is_closed()
-  })
-}
-
-// ## Classes
-
-test "classes are added, replaced and removed, and outlast a power failure" {
-  with_server(() => {
-    expect send("CLASS {semi}") == "OK"
-    expect send("CLASS van gross=3500 axle=2000 spacings=2000-2999") == "OK"
-    expect send("CLASS rigid spacings=3000-5000 gross=1 axle=1 tandem=1") == "OK"
-    expect send("CLASS {rigid}") == "OK"
-    expect send("UNCLASS van") == "OK"
-    expect send("UNCLASS van") == "ERR missing"
-
-    power_loss()
-    start([])
-    expect send_as("later", "CLASSES") == "OK 2\n{rigid}\n{semi}"
-  })
-}
-
-test "a bad class is told what's wrong with it" {
-  with_server(() => {
-    expect send("CLASS {rigid}") == "OK"
-    for (request, reply) in [
-      ("CLASS", "ERR args"),
-      ("CLASS bus spacings=7000-8000 gross=1 axle=1 tandm=1", "ERR args"),
-      ("CLASS bus spacings=7000-8000 gross=1 axle", "ERR args"),
-      ("CLASS b_s spacings=7000-8000 gross=1 axle=1", "ERR bad name"),
-      ("CLASS bus spacings=7000-8000 gross=1", "ERR bad axle"),
-      ("CLASS bus spacings=7000-8000 gross=1 gross=2 axle=1", "ERR bad gross"),
-      ("CLASS bus spacings=7000-8000 gross=1000001 axle=1", "ERR bad gross"),
-      ("CLASS bus spacings=7000-8000 gross=1 axle=1 tridem=-1", "ERR bad tridem"),
-      ("CLASS bus spacings=8000-7000 gross=1 axle=1", "ERR bad spacings"),
-      ("CLASS bus spacings=599-700 gross=1 axle=1", "ERR bad spacings"),
-      ("CLASS bus spacings= gross=1 axle=1", "ERR bad spacings"),
-      ("CLASS bus spacings={"600-700,".repeat(19)}600-700 gross=1 axle=1", "ERR bad spacings"),
-      ("CLASS b_s spacings=1800-3000 gross=1 axle=1 tridem=1", "ERR bad name"),
-      ("CLASS bus spacings=1800-3000 gross=1 axle=x tridem=1", "ERR bad axle"),
-      ("CLASS bus spacings=1800-3000 gross=1 axle=1 tridem=x", "ERR bad tridem"),
-      ("CLASS bus spacings=1800-3000 gross=1 axle=1 tridem=1", "ERR bad tandem"),
-      ("CLASS bus spacings=6000-8000 gross=1 axle=1", "ERR overlap rigid"),
-    ] {
-      expect send(request) == reply
-    }
-
-    expect send("CLASSES") == "OK 1\n{rigid}"
-  })
-}
-
-test "of two overlapping classes that arrive at once, only one is added" {
-  with_server(() => {
-    replies = simulate(only: [], () => tasks.map(["a", "b"], name => {
-      send_as(name, "CLASS {name} spacings=3000-4000 gross=1 axle=1")
-    }))
-
-    expect replies == ["OK", "ERR overlap a"] or replies == ["ERR overlap b", "OK"]
-  })
-}
-
-// ## Weighings
-
-test "a truck is weighed, classified and let out" {
-  with_server(() => {
-    send_all(["CLASS {rigid}", "CLASS {semi}"])
-    expect send(
-      "TRUCK AB-123 tare=14000 cargo=24900 axles=7000,11000,7000,7000,7000 "
-        + "spacings=3600,5700,1310,1310 speed=5"
-    ) == "OK 1"
-    expect send("STATUS")
-      == "OK lane=approaching truck=1 loop=clear barrier=down mode=auto queued=0 weighings=0"
-
-    send_all(["ADVANCE 10000"])
-    expect send("STATUS")
-      == "OK lane=crossing truck=1 loop=occupied barrier=down mode=auto queued=0 weighings=0"
-    expect send("WEIGHING 1") == "ERR missing"
-
-    send_all(["ADVANCE 8000"])
-    expect send("STATUS")
-      == "OK lane=waiting truck=1 loop=clear barrier=rising mode=auto queued=0 weighings=1"
-    expect without_time(send("WEIGHING 1"))
-      == "OK 1 truck=1 plate=AB-123 declared=38900 verdict=pass "
-        + "class=semi gross=39000 axles=7000,11000,7000,7000,7000 spacings=3600,5700,1310,1310 "
-        + "groups=1:7000,1:11000,3:21000 speed=5.0 outcome=waiting"
-
-    send_all(["ADVANCE 3000"])
-    expect send("STATUS")
-      == "OK lane=leaving truck=1 loop=occupied barrier=up mode=auto queued=0 weighings=1"
-    expect values_of("outcome", send("WEIGHING 1")) == ["passed"]
-
-    send_all(["ADVANCE 60000"])
-    expect send("STATUS") == "OK lane=empty loop=clear barrier=down mode=auto queued=0 weighings=1"
-  })
-}
-
-test "an overloaded truck is told each reason, and holds up the queue" {
-  with_server(() => {
-    send_all([
-      "CLASS {semi}",
-      "TRUCK A tare=0 cargo=9 axles=7000,12000,9000,9000,9000 spacings=3600,5700,1310,1310 speed=5",
-      good_truck,
-      "ADVANCE 86400000",
-    ])
-    expect values_of("verdict", send("POLL 0")) == ["hold"]
-    expect values_of("findings", send("POLL 0")) == ["gross,axle:2,group:3,misdeclared"]
-    expect send("STATUS")
-      == "OK lane=waiting truck=1 loop=clear barrier=down mode=auto queued=1 weighings=1"
-  })
-}
-
-test "a truck that stops or reverses is given no weight" {
-  (script, fault) = each(("to:2000,stop:1", "stopped"), ("to:4200,to:300,speed:5", "reversed"))
-  with_server(() => {
-    send_all(["CLASS {rigid}", "{good_truck} script={script}", "ADVANCE 60000"])
-    expect without_time(send("WEIGHING 1"))
-      == "OK 1 truck=1 plate=OK-1 declared=16000 verdict=invalid fault={fault} axle_count=2 outcome=waiting"
-  })
-}
-
-// This is the limit that README.md gives under "Where the proofs stop", and not a rule to keep.
-test "slowing between two axles hides a tridem, until the truck is reweighed" {
-  with_server(() => {
-    truck = "TRUCK A tare=14000 cargo=26000 axles=6000,7000,9000,9000,9000 "
-      + "spacings=3600,5700,1310,1310 speed=5"
-    send_all([
-      "CLASS {semi5}",
-      "BARRIER closed",
-      "{truck} script=to:9800,speed:3,to:10610,speed:5",
-      "ADVANCE 60000",
-      "REWEIGH 1",
-      "ADVANCE 60000",
-    ])
-
-    weighings = send("POLL 0")
-    expect values_of("verdict", weighings) == ["pass", "hold"]
-    expect values_of("findings", weighings) == ["group:3"]
-    expect values_of("spacings", weighings) == ["3600,5700,1850,1310", "3600,5700,1310,1310"]
-    expect values_of("gross", weighings) == ["40000", "40000"]
-  })
-}
-
-// So no code that has only these signals could hold the one and pass the other.
-test "that truck makes the very signals of a lawful one whose axles are further apart" {
-  with_server(() => {
-    truck = "TRUCK A tare=14000 cargo=26000 axles=6000,7000,9000,9000,9000 speed=5"
-    send_all([
-      "BARRIER open",
-      "{truck} spacings=3600,5700,1310,1310 script=to:9800,speed:3,to:10610,speed:5",
-      "{truck} spacings=3600,5700,1850,1310",
-      "ADVANCE 120000",
-    ])
-    expect send("SIGNALS 1").starts_with("OK 12\n") and send("SIGNALS 1") == send("SIGNALS 2")
-  })
-}
-
-// This is the same limit, met by a driver who does nothing unusual.
-test "slowing once, by under a tenth, hides a tandem that's nearly too wide to be one" {
-  with_server(() => {
-    truck = "TRUCK A tare=7000 cargo=20000 axles=6000,10500,10500 spacings=4000,1790 speed=10"
-    send_all([
-      "CLASS wide spacings=3000-6000,1000-2100 gross=30000 axle=11500 tandem=18000",
-      "{truck} script=to:4500,speed:9.1",
-      truck,
-      "ADVANCE 120000",
-    ])
-
-    weighings = send("POLL 0")
-    expect values_of("verdict", weighings) == ["pass", "hold"]
-    expect values_of("spacings", weighings) == ["4000,1851", "4000,1790"]
-  })
-}
-
-test "weighings are polled in order, 100 at a time" {
-  with_server(() => {
-    send_all(["CLASS {rigid}", "{good_truck}\n".repeat(101) + "ADVANCE 3600000"])
-    expect values_of("truck", send("POLL 0")) == List.filled_by(100, i => "{i + 1}")
-    expect send("POLL 100").starts_with("OK 1\n101 truck=101 ")
-    expect send("POLL 101") == "OK 0"
-  })
-}
-
-test "the signals behind a weighing can be read" {
-  with_server(() => {
-    send_all(["{good_truck} script=to:1000,stop:2000", "ADVANCE 60000"])
-    expect send("SIGNALS 2") == "ERR missing"
-    expect send("SIGNALS 1") == """
-      OK 7
-      0 loop occupied
-      2000000 hit first 6000
-      2500000 hit second 6000
-      3000000 loop standstill
-      8000000 hit first 10000
-      8500000 hit second 10000
-      10500000 loop clear
-      """
-  })
-}
-
-test "a new tolerance or class applies to later weighings, and not to earlier ones" {
-  with_server(() => {
-    truck = good_truck.replace("cargo=9000", "cargo=8900")
-    expect send("TOLERANCE") == "OK 200"
-    send_all(["CLASS {rigid}", truck, "ADVANCE 60000"])
-    first = send("WEIGHING 1")
-
-    send_all(["TOLERANCE 99", "UNCLASS rigid", truck, "ADVANCE 60000"])
-    expect send("TOLERANCE") == "OK 99"
-    expect send("WEIGHING 1") == first and values_of("verdict", first) == ["pass"]
-    expect values_of("findings", send("WEIGHING 2")) == ["unclassified,misdeclared"]
-  })
-}
-
-test "a bad truck or number is told what's wrong with it" {
-  with_server(() => {
-    for (request, reply) in [
-      ("TRUCK", "ERR args"),
-      (good_truck.replace("OK-1", "é"), "ERR bad plate"),
-      (good_truck.replace("cargo=9000", ""), "ERR bad cargo"),
-      (good_truck.replace("6000,10000", "6000"), "ERR bad axles"),
-      (good_truck.replace("6000,", "6000,".repeat(20)), "ERR bad axles"),
-      (good_truck.replace("4000", "4000,4000"), "ERR bad spacings"),
-      (good_truck.replace("3.6", "0"), "ERR bad speed"),
-      (good_truck.replace("3.6", "3.65"), "ERR bad speed"),
-      ("{good_truck} script=to:4501", "ERR bad script"),
-      ("{good_truck} script=stop:0", "ERR bad script"),
-      ("{good_truck} script=stop:9223372036854775807", "ERR bad script"),
-      ("{good_truck} script=fly:1", "ERR bad script"),
-      ("{good_truck} script={"stop:1,".repeat(32)}stop:1", "ERR bad script"),
-      ("ADVANCE 86400001", "ERR bad time"),
-      ("ADVANCE -1", "ERR bad time"),
-      ("WEIGHING x", "ERR bad number"),
-      ("WEIGHING 0", "ERR missing"),
-      ("POLL", "ERR args"),
-      ("TOLERANCE 1.5", "ERR bad weight"),
-    ] {
-      expect send(request) == reply
-    }
-
-    expect send(good_truck) == "OK 1"
-  })
-}
+pub fn in_real_time(scenario: fn()) { scenarios.run(main, settings: ["--port", "8090"], scenario) }
 
 // ## An operator's orders
 

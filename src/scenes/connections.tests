@@ -1,0 +1,47 @@
+// Which lines keep a connection open, and which close it.
+import server/scenarios { close, write_bytes }
+import ../main { with_server }
+import ./client { send }
+import ./requests { rigid }
+
+with scenarios
+
+test "a line that isn't a command closes the connection, and the lines after it aren't run" {
+  with_server(() => {
+    reply = write_bytes("stranger", "HELLO\nCLASS {rigid}\n", 1s)
+    expect reply.bytes() == "ERR unknown\n"
+    expect reply.is_closed()
+    expect send("CLASSES") == "OK 0"
+  })
+}
+
+const blanks: List<Text> = ["", " ", "\t", "\r"]
+
+// A form feed, a vertical tab, a no-break space, a NUL and a letter.
+const not_blanks: List<Text> = ["\u{c}", "\u{b}", "\u{a0}", "\u{0}", "x"]
+
+test "a line with no command leaves the connection open exactly when it's blank" {
+  with_server(() => {
+    pieces = blanks + not_blanks
+    for first in pieces {
+      for second in pieces {
+        reply = write_bytes("client", "{first}{second}{first}\nTOLERANCE\n", 1s)
+        if blanks.has(first) and blanks.has(second) {
+          expect reply.bytes() == "ERR empty\nOK 200\n" and not reply.is_closed()
+        } else {
+          expect reply.bytes() == "ERR unknown\n" and reply.is_closed()
+        }
+
+        close("client")
+      }
+    }
+  })
+}
+
+test "a line that's too long closes the connection" {
+  with_server(() => {
+    reply = write_bytes("stranger", "CLASS {"a".repeat(5_000)}\n", 1s)
+    expect reply.bytes() == "ERR long\n"
+    expect reply.is_closed()
+  })
+}
