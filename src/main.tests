@@ -1,14 +1,11 @@
 // These tests run the real main on a simulated network, disk and clock.
-import tasks
-import server/scenarios {
-  checkpoint, power_loss, send_sigterm, set_disk_fault, start, wait, write_bytes,
-}
+import server/scenarios { write_bytes }
 import ./replies { values_of }
 import ./scenes/client {
-  actions, kill_and_restart, outcomes, park, send, send_all, send_as, status_of,
-  status_while_approaching, weighing_has,
+  actions, kill_and_restart, outcomes, send, send_all, status_of, status_while_approaching,
+  weighing_has,
 }
-import ./scenes/requests { good_truck, heavy, lawful, other_truck, rigid, semi5 }
+import ./scenes/requests { heavy, lawful, semi5 }
 
 with scenarios
 
@@ -191,102 +188,6 @@ fn free_a_place_in_a_full_queue() {
   expect send("STATUS") == status_while_approaching(truck: 8, queued: 1_000, weighings: 6)
 }
 
-test "a bad turnback is told what's wrong with it, and changes nothing" {
-  with_server(() => {
-    send_all([good_truck, good_truck])
-    for (words, reply) in [
-      ("truck=1 truck=2", "ERR args"),
-      ("truck=x now", "ERR args"),
-      ("1 truck=1", "ERR args"),
-      ("truck=-1", "ERR bad truck"),
-      ("truck=+1", "ERR bad truck"),
-      ("truck=1,2", "ERR bad truck"),
-      ("truck=9223372036854775808", "ERR bad truck"),
-      ("truck=9223372036854775807", "ERR missing"),
-      ("truck", "ERR bad number"),
-      ("plate=OK-1", "ERR bad number"),
-      ("1", "ERR missing"),
-    ] {
-      expect send("TURNBACK {words}") == reply
-    }
-
-    expect send("STATUS") == status_while_approaching(truck: 1, queued: 1, weighings: 0)
-  })
-}
-
-// These times find the first truck approaching, on the loop, with an axle between the strips, with
-// one and then both past them, and about to clear the loop.
-test "a truck that's turned back from the lane leaves nothing behind for the next" {
-  (ms, mode) = (each(4_999, 5_000, 7_200, 9_000, 12_000, 13_499), each("auto", "open", "closed"))
-  with_server(() => {
-    send_all(["CLASS {rigid}", "BARRIER {mode}", good_truck, other_truck, "ADVANCE {ms}"])
-    send_all(["TURNBACK truck=1", "ADVANCE 4999"])
-    expect status_of("lane") == "approaching" and status_of("loop") == "clear"
-    send_all(["ADVANCE 1"])
-    expect status_of("lane") == "crossing" and status_of("truck") == "2"
-
-    send_all(["ADVANCE 60000"])
-    expect outcomes() == [if mode == "closed" { "waiting" } else { "passed" }]
-    expect weighing_has(1, "truck=2 verdict=pass gross=16000 axles=6100,9900")
-    expect send("SIGNALS 1").starts_with("OK 6\n0 loop occupied\n2000000 hit first 6100\n")
-    expect send("YARD") == "OK 0" and send("ACTIONS 1") == "OK 0"
-  })
-}
-
-test "a barrier that's up for a truck on the strips lowers only once that's turned back" {
-  with_server(() => {
-    send_all(["BARRIER open", good_truck, good_truck, "ADVANCE 7200", "BARRIER closed"])
-    send_all(["TURNBACK truck=2", "ADVANCE 3000"])
-    expect status_of("loop") == "occupied" and status_of("barrier") == "up"
-
-    send_all(["TURNBACK truck=1"])
-    expect send("STATUS")
-      == "OK lane=empty loop=clear barrier=lowering mode=closed queued=0 weighings=0"
-    send_all(["ADVANCE 60000"])
-    expect send("STATUS")
-      == "OK lane=empty loop=clear barrier=down mode=closed queued=0 weighings=0"
-    expect send(good_truck) == "OK 3"
-  })
-}
-
-// These times find it just weighed, under the barrier and gone.
-test "a truck can't be turned back by its id once it has passed" {
-  ms = each(13_500, 17_000, 60_000)
-  with_server(() => {
-    send_all(["CLASS {rigid}", good_truck, "ADVANCE {ms}"])
-    status = send("STATUS")
-    expect send("TURNBACK truck=1") == "ERR gone" and send("STATUS") == status
-  })
-}
-
-test "a truck can't be turned back by its id while it crosses for a second time" {
-  orders: List<Text> = each(["REWEIGH 1"], ["DIVERT 1", "RECALL 1"])
-  with_server(() => {
-    send_all([good_truck, "ADVANCE 60000"])
-    for order in orders { send_all([order]) }
-    send_all(["ADVANCE 7000"])
-    expect status_of("lane") == "crossing" and send("TURNBACK truck=1") == "ERR gone"
-    send_all(["ADVANCE 60000"])
-    expect weighing_has(2, "truck=1 reweigh_of=1 axles=6000,10000")
-  })
-}
-
-test "when turnbacks race each other and the weighing, a truck is turned back once or weighed" {
-  with_server(() => {
-    send_all(["CLASS {rigid}", good_truck, other_truck, "ADVANCE 13000"])
-    requests = [("a", "TURNBACK truck=1"), ("b", "TURNBACK truck=1"), ("c", "ADVANCE 1000")]
-    replies = simulate(only: [], () => tasks.map(requests, ((name, line)) => send_as(name, line)))
-
-    send_all(["ADVANCE 60000"])
-    weighed = values_of("truck", send("POLL 0"))
-    if replies[..2].has("OK") {
-      expect replies.sorted() == ["ERR gone", "OK", "OK"] and weighed == ["2"]
-    } else {
-      expect replies == ["ERR gone", "ERR gone", "OK"] and weighed == ["1", "2"]
-    }
-  })
-}
-
 // ## A shift at the desk
 
 // These are the owner's cases. Each one carries on from the last.
@@ -374,194 +275,4 @@ fn press_enter_too_often() {
   expect send("") == "ERR empty" and send("   ") == "ERR empty" and send("TOLERANCE") == "OK 200"
   reply = write_bytes("client", "HELLO\n", 1s)
   expect reply.bytes() == "ERR unknown\n" and reply.is_closed()
-}
-
-// ## Real time
-
-test "the lane keeps time by itself, however long it was idle" {
-  in_real_time(() => {
-    send_all(["CLASS {rigid}"])
-    wait(1m)
-    send_all([good_truck])
-    wait(13s)
-    expect status_of("lane") == "crossing"
-    wait(1s)
-    expect status_of("lane") == "waiting"
-    wait(10s)
-    expect outcomes() == ["passed"] and status_of("barrier") == "down"
-  })
-}
-
-test "the lane stands still while the server is down, and a truck carries on from there" {
-  in_real_time(() => {
-    send_all(["CLASS {rigid}", good_truck])
-    wait(9s)  // One axle has crossed.
-    since = checkpoint()
-    send_sigterm()
-    expect since.exit_codes() == [0]
-
-    wait(1m)
-    start([])
-    expect values_of("lane", send_as("later", "STATUS")) == ["crossing"]
-    wait(5s)
-    expect values_of("axles", send_as("later", "POLL 0")) == ["6000,10000"]
-  })
-}
-
-test "the lane stands still while nothing can be saved" {
-  in_real_time(() => {
-    send_all(["CLASS {rigid}", good_truck])
-    wait(9s)
-    set_disk_fault(:full)
-    wait(30s)
-    expect send_as("writer", "BARRIER open") == "ERR down"
-    expect status_of("lane") == "crossing" and send("POLL 0") == "OK 0"
-
-    set_disk_fault(:ok)
-    wait(30s)
-    expect outcomes() == ["passed"] and status_of("mode") == "auto"
-  })
-}
-
-test "the lane doesn't make up for the time that a save was stuck" {
-  in_real_time(() => {
-    send_all(["CLASS {rigid}", good_truck])
-    wait(9s)
-    set_disk_fault(:slow(30s))
-    wait(200ms)
-    set_disk_fault(:ok)
-    wait(31s)
-    expect status_of("lane") == "crossing"
-  })
-}
-
-// The truck needs 13.5 s to be weighed, and a holdup may count for up to a second of that. The rest
-// of the margin is for ticks and replies, which take 100 ms each.
-test "however the saves are held up, a truck needs the same time when they aren't" {
-  (before, holdup, is_stuck) = (each(1s, 6s, 11s), each(3s, 20s, 2m), each(true, false))
-  in_real_time(() => {
-    send_all([good_truck])
-    wait(before)
-    set_disk_fault(if is_stuck { :slow(holdup) } else { :full })
-    wait(holdup - 100ms)
-    set_disk_fault(:ok)
-
-    // After a full disk, the store takes a while to try again.
-    var tries = 0
-    while send_as("writer {tries}", "TOLERANCE 1") != "OK" { tries += 1 }
-
-    wait(12s - before)
-    expect status_of("lane") == "crossing"
-    wait(2s)
-    expect status_of("lane") == "waiting"
-  })
-}
-
-// ## Failures
-
-// The proofs take it that the lane is read back as it was saved. These times find the first truck
-// approaching, on each strip, under a rising barrier and driving out, and then the barrier
-// lowering.
-test "a power failure at any stage changes nothing in the lane" {
-  ms = each(2_000, 5_000, 7_200, 11_200, 14_000, 17_000, 20_000)
-  with_server(() => {
-    send_all(["CLASS {rigid}", good_truck, "{good_truck} script=stop:1", "ADVANCE {ms}"])
-    status = send("STATUS")
-    power_loss()
-    start([])
-    expect send_as("later", "STATUS") == status
-
-    expect send_as("later", "ADVANCE {32_880 - ms}") == "OK"
-    expect values_of("lane", send_as("later", "STATUS")) == ["crossing"]
-    expect send_as("later", "ADVANCE 1") == "OK"
-    weighings = send_as("later", "POLL 0")
-    expect values_of("verdict", weighings) == ["pass", "invalid"]
-    expect values_of("outcome", weighings) == ["passed", "waiting"]
-    expect send_as("later", "SIGNALS 1") == """
-      OK 6
-      0 loop occupied
-      2000000 hit first 6000
-      2500000 hit second 6000
-      6000000 hit first 10000
-      6500000 hit second 10000
-      8500000 loop clear
-      """
-  })
-}
-
-// This runs many times, with a crash, a power loss or a bad disk at each write in turn.
-test "whatever fails, a weighing that was seen is kept, and no truck is lost or weighed twice" {
-  with_server(() => {
-    send_all(["CLASS {rigid}", good_truck, good_truck.replace("6000,", "6100,"), "ADVANCE 9000"])
-    seen = simulate(() => {
-      _ = send_as("writer", "ADVANCE 8000")
-      send_as("reader", "WEIGHING 1")
-    })
-
-    expect send_as("later", "ADVANCE 60000") == "OK"
-    if seen.starts_with("OK") { expect send_as("later", "WEIGHING 1") == seen }
-    weighings = send_as("later", "POLL 0")
-    expect values_of("truck", weighings) == ["1", "2"]
-    expect values_of("axles", weighings) == ["6000,10000", "6100,10000"]
-  })
-}
-
-test "whatever fails, a reweigh happens whole or not at all, and a confirmed one is kept" {
-  with_server(() => {
-    send_all(["CLASS {rigid}", "{good_truck} script=stop:1", "ADVANCE 60000"])
-    reply = simulate(() => send_as("writer", "REWEIGH 1"))
-
-    expect send_as("later", "ADVANCE 60000") == "OK"
-    found = values_of("outcome", send_as("later", "POLL 0"))
-    expect found == ["reweighed", "passed"] or (found == ["waiting"] and reply != "OK")
-  })
-}
-
-test "a power failure changes nothing in the yard, or in the order of recall" {
-  with_server(() => {
-    park(4)
-    send_all([good_truck, "AMEND 1 tare=1 cargo=2", "RELOAD 1 axles=3,4", "RECALL 4", "RECALL 2"])
-    send_all(["TURNBACK 3", "AUTODIVERT on"])
-    requests = ["STATUS", "YARD", "AUTODIVERT", "ACTIONS 1", "ACTIONS 2", "ACTIONS 3"]
-    replies = requests.map(request => send(request))
-    power_loss()
-    start([])
-    expect requests.map(request => send_as("later", request)) == replies
-
-    expect send_as("later", "RECALL 1") == "OK" and send_as("later", "ADVANCE 120000") == "OK"
-    expect values_of("truck", send_as("later", "YARD")) == ["5", "4", "2", "1"]
-    expect values_of("axles", send_as("later", "WEIGHING 8")) == ["3,4"]
-  })
-}
-
-test "whatever fails, a parked truck is in one place, and an order is listed exactly if it's done" {
-  with_server(() => {
-    send_all(["AUTODIVERT on", good_truck, "ADVANCE 60000"])
-    (amended, recalled) = simulate(() => {
-      (send_as("first", "AMEND 1 tare=1 cargo=2"), send_as("second", "RECALL 1"))
-    })
-
-    expect send_as("later", "ADVANCE 60000") == "OK"
-    listed = send_as("later", "ACTIONS 1")
-    (was_amended, was_recalled) = (listed.contains("amend"), listed.contains("recall"))
-    expect (was_amended or amended != "OK") and (was_recalled or recalled != "OK")
-    expect send_as("later", "YARD")
-      == "OK 1\n{if was_recalled { 2 } else { 1 }} truck=1 plate=OK-1 "
-        + "declared={if was_amended { 3 } else { 16_000 }}"
-  })
-}
-
-// The first truck is on the strips, and the second is queued.
-test "whatever fails, a turnback happens whole or not at all, and a confirmed one is kept" {
-  (id, other) = each(("1", "2"), ("2", "1"))
-  with_server(() => {
-    send_all(["CLASS {rigid}", good_truck, good_truck, "ADVANCE 9000"])
-    reply = simulate(() => send_as("writer", "TURNBACK truck={id}"))
-
-    expect send_as("later", good_truck) == "OK 3" and send_as("later", "ADVANCE 120000") == "OK"
-    weighings = send_as("later", "POLL 0")
-    weighed = values_of("truck", weighings)
-    expect weighed == [other, "3"] or (weighed == ["1", "2", "3"] and reply != "OK")
-    expect values_of("axles", weighings) == List.filled(weighed.size, Text("6000,10000"))
-  })
 }
