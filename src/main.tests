@@ -1,6 +1,5 @@
 // These tests run the real main on a simulated network, disk and clock.
 import server/scenarios { write_bytes }
-import ./replies { values_of }
 import ./scenes/client {
   actions, kill_and_restart, outcomes, send, send_all, status_of, status_while_approaching,
   weighing_has,
@@ -15,112 +14,6 @@ pub fn with_server(scenario: fn()) {
 }
 
 pub fn in_real_time(scenario: fn()) { scenarios.run(main, settings: ["--port", "8090"], scenario) }
-
-// ## A day in the yard
-
-// These are the owner's cases. Each one carries on from the last.
-test "a day in the yard goes as its owner described it" {
-  with_server(() => {
-    send_all(["CLASS {semi5}"])
-    park_two_of_three()
-    correct_a_truck_twice()
-    recall_across_a_crash()
-    change_the_class_and_turn_back()
-    divert_a_released_truck()
-    wave_a_truck_through()
-    fill_the_yard()
-  })
-}
-
-fn park_two_of_three() {
-  expect send("AUTODIVERT") == "OK off"
-  send_all(["AUTODIVERT on", heavy("A"), lawful("B"), lawful("C").replace("26000", "20000")])
-  send_all(["ADVANCE 120000"])
-  expect outcomes() == ["diverted", "passed", "diverted"]
-  expect send("YARD") == """
-    OK 2
-    1 truck=1 plate=A declared=42000 over=gross:2000,group:3:3000
-    3 truck=3 plate=C declared=34000
-    """
-}
-
-fn correct_a_truck_twice() {
-  first = send("WEIGHING 1")
-  send_all(["RELOAD 1 axles=6000,10000,8000,8000,8000", "RECALL 1", "ADVANCE 60000"])
-  fourth = send("WEIGHING 4")
-  expect fourth.starts_with(
-    "OK 4 truck=1 plate=A reweigh_of=1 declared=42000 verdict=hold findings=misdeclared "
-      + "class=semi5 gross=40000 "
-  )
-  expect weighing_has(4, "outcome=diverted")
-  expect send("AMEND 1 tare=14000 cargo=26000") == "ERR gone"
-
-  send_all(["AMEND 4 tare=14000 cargo=26000", "RECALL 4", "ADVANCE 60000"])
-  expect weighing_has(5, "reweigh_of=4 declared=40000 verdict=pass outcome=passed")
-  expect send("WEIGHING 1") == first and send("WEIGHING 4") == fourth
-  expect actions(4) == ["OK 2", "amend tare=14000 cargo=26000", "recall"]
-  expect values_of("time", send("ACTIONS 4")).size == 2 and send("ACTIONS 2") == "OK 0"
-}
-
-fn recall_across_a_crash() {
-  send_all([lawful("D"), lawful("E"), "AMEND 3 tare=14000 cargo=26000", "RECALL 3"])
-  expect send("STATUS")
-    == "OK lane=approaching truck=4 loop=clear barrier=down mode=auto queued=2 weighings=5"
-  expect send("YARD") == "OK 0"
-
-  kill_and_restart()
-  send_all(["ADVANCE 120000"])
-  expect values_of("truck", send("POLL 5")) == ["4", "3", "5"]
-  expect values_of("outcome", send("POLL 5")) == ["passed", "passed", "passed"]
-  expect send("AUTODIVERT") == "OK on"
-}
-
-fn change_the_class_and_turn_back() {
-  send_all([heavy("F"), "ADVANCE 60000"])
-  send_all(["CLASS {semi5.replace("gross=40000 axle=11500", "gross=44000 axle=8500")}"])
-  expect send("YARD") == """
-    OK 1
-    9 truck=6 plate=F declared=42000 over=axle:2:500,axle:3:500,axle:4:500,axle:5:500,group:3:3000
-    """
-
-  send_all(["CLASS {semi5}"])
-  expect send("RELOAD 9 axles=6000,9000") == "ERR bad axles"
-  expect send("AMEND 9 tare=14000") == "ERR bad cargo"
-  expect send("RELEASE 9") == "ERR gone" and send("RECALL 99") == "ERR missing"
-  expect send("TURNBACK 9") == "OK" and send("RECALL 9") == "ERR gone"
-  expect actions(9) == ["OK 1", "turnback"]
-}
-
-fn divert_a_released_truck() {
-  send_all(["AUTODIVERT off", heavy("G"), "ADVANCE 60000", "AUTODIVERT on", "ADVANCE 60000"])
-  expect weighing_has(10, "outcome=waiting")
-
-  send_all(["RELEASE 10", "DIVERT 10", "RECALL 10", "ADVANCE 60000"])
-  expect weighing_has(11, "truck=7 plate=G reweigh_of=10 verdict=hold outcome=diverted")
-  expect weighing_has(10, "outcome=diverted")
-  send_all(["TURNBACK 11"])
-}
-
-fn wave_a_truck_through() {
-  send_all(["BARRIER open", heavy("H"), "ADVANCE 60000"])
-  expect weighing_has(12, "outcome=waved") and send("YARD") == "OK 0"
-  send_all(["BARRIER auto"])
-}
-
-fn fill_the_yard() {
-  for _ in 0..101 { send_all([heavy("I")]) }
-  send_all(["ADVANCE 3600000"])
-  numbers = send("YARD").lines().map(line => Text(line.cut(' ').0))
-  expect numbers[1..] == List.filled_by(100, i => "{i + 13}")
-  expect weighing_has(113, "outcome=waiting") and send("DIVERT 113") == "ERR full"
-
-  send_all(["RECALL 20", "RECALL 15", "ADVANCE 60000"])
-  expect weighing_has(113, "outcome=waiting")
-
-  send_all(["DIVERT 113", "ADVANCE 60000"])
-  expect weighing_has(114, "reweigh_of=20 outcome=diverted")
-  expect weighing_has(115, "reweigh_of=15 outcome=waiting")
-}
 
 // ## Turning back a truck that hasn't been weighed
 

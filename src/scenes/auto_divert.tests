@@ -2,8 +2,8 @@
 import server/scenarios { wait }
 import ../main { in_real_time, with_server }
 import ../replies { values_of }
-import ./client { outcomes, send, send_all, status_of }
-import ./requests { good_truck, rigid }
+import ./client { outcomes, send, send_all, status_of, weighing_has }
+import ./requests { good_truck, heavy, lawful, rigid, semi5 }
 
 with scenarios
 
@@ -43,6 +43,39 @@ test "a held or invalid truck is diverted unless the barrier is ordered open, an
   })
 }
 
+test "overloaded and misdeclared trucks are parked, while a lawful one between them passes" {
+  with_server(() => {
+    send_all(["CLASS {semi5}", "AUTODIVERT on"])
+    send_all([heavy("A"), lawful("B"), lawful("C").replace("26000", "20000"), "ADVANCE 120000"])
+    expect outcomes() == ["diverted", "passed", "diverted"]
+    expect send("YARD") == """
+      OK 2
+      1 truck=1 plate=A declared=42000 over=gross:2000,group:3:3000
+      3 truck=3 plate=C declared=34000
+      """
+  })
+}
+
+test "an overloaded truck that's waved through takes no place in the yard" {
+  with_server(() => {
+    send_all(["CLASS {semi5}", "AUTODIVERT on", "BARRIER open", heavy("A"), "ADVANCE 60000"])
+    expect weighing_has(1, "outcome=waved") and send("YARD") == "OK 0"
+  })
+}
+
+test "a truck that's already waiting is diverted automatically only after a new weighing" {
+  with_server(() => {
+    send_all(["CLASS {semi5}", "AUTODIVERT on", "AUTODIVERT off", heavy("A"), "ADVANCE 60000"])
+    send_all(["AUTODIVERT on", "ADVANCE 60000"])
+    expect weighing_has(1, "outcome=waiting")
+
+    // A release of the earlier weighing doesn't spare it.
+    send_all(["RELEASE 1", "DIVERT 1", "RECALL 1", "ADVANCE 60000"])
+    expect weighing_has(2, "truck=1 plate=A reweigh_of=1 verdict=hold outcome=diverted")
+    expect weighing_has(1, "outcome=diverted") and send("TURNBACK 2") == "OK"
+  })
+}
+
 test "a truck that found the yard full isn't diverted when a place comes free" {
   with_server(() => {
     send_all(["AUTODIVERT on", "{good_truck}\n".repeat(102) + "ADVANCE 3600000"])
@@ -52,6 +85,24 @@ test "a truck that found the yard full isn't diverted when a place comes free" {
     // A reweigh is a new weighing, so that can be.
     send_all(["REWEIGH 101", "ADVANCE 60000"])
     expect values_of("outcome", send("POLL 100")) == ["reweighed", "diverted", "waiting"]
+  })
+}
+
+test "a place that a recall frees goes to whichever truck is diverted next" {
+  with_server(() => {
+    send_all(["CLASS {semi5}", "AUTODIVERT on"])
+    for _ in 0..101 { send_all([heavy("A")]) }
+    send_all(["ADVANCE 3600000"])
+    numbers = send("YARD").lines().map(line => Text(line.cut(' ').0))
+    expect numbers[1..] == List.filled_by(100, i => "{i + 1}")
+    expect weighing_has(101, "outcome=waiting") and send("DIVERT 101") == "ERR full"
+
+    send_all(["RECALL 8", "RECALL 3", "ADVANCE 60000"])
+    expect weighing_has(101, "outcome=waiting")
+
+    send_all(["DIVERT 101", "ADVANCE 60000"])
+    expect weighing_has(102, "reweigh_of=8 outcome=diverted")
+    expect weighing_has(103, "reweigh_of=3 outcome=waiting")
   })
 }
 

@@ -2,8 +2,8 @@
 import server/scenarios { power_loss, start }
 import ../main { with_server }
 import ../replies { values_of }
-import ./client { park, send, send_all, send_as }
-import ./requests { good_truck, rigid }
+import ./client { kill_and_restart, park, send, send_all, send_as, status_while_approaching }
+import ./requests { good_truck, lawful, rigid, semi5 }
 
 with scenarios
 
@@ -79,6 +79,22 @@ test "a power failure changes nothing in the yard, or in the order of recall" {
     expect send_as("later", "RECALL 1") == "OK" and send_as("later", "ADVANCE 120000") == "OK"
     expect values_of("truck", send_as("later", "YARD")) == ["5", "4", "2", "1"]
     expect values_of("axles", send_as("later", "WEIGHING 8")) == ["3,4"]
+  })
+}
+
+test "after a crash, a recalled truck still has its amendment, and goes ahead of the queue" {
+  with_server(() => {
+    misdeclared = lawful("A").replace("26000", "20000")
+    send_all(["CLASS {semi5}", "AUTODIVERT on", misdeclared, "ADVANCE 60000"])
+    send_all([lawful("B"), lawful("C"), "AMEND 1 tare=14000 cargo=26000", "RECALL 1"])
+    expect send("STATUS") == status_while_approaching(truck: 2, queued: 2, weighings: 1)
+    expect send("YARD") == "OK 0"
+
+    kill_and_restart()
+    send_all(["ADVANCE 120000"])
+    expect values_of("truck", send("POLL 1")) == ["2", "1", "3"]
+    expect values_of("outcome", send("POLL 1")) == ["passed", "passed", "passed"]
+    expect send("AUTODIVERT") == "OK on"
   })
 }
 

@@ -3,8 +3,8 @@ import tasks
 import server/scenarios { wait }
 import ../main { in_real_time, with_server }
 import ../replies { values_of }
-import ./client { actions, outcomes, park, send, send_all, send_as, status_of }
-import ./requests { good_truck, rigid }
+import ./client { actions, outcomes, park, send, send_all, send_as, status_of, weighing_has }
+import ./requests { good_truck, heavy, lawful, rigid, semi5 }
 
 with scenarios
 
@@ -40,6 +40,18 @@ test "the yard shows how far over a truck is, by the class that it fits now" {
     send_all(["{class} gross=34500 axle=9500 tandem=18500 tridem=1"])
     expect values_of("over", send("YARD")) == []
     expect values_of("findings", send("WEIGHING 1")) == ["unclassified,misdeclared"]
+  })
+}
+
+test "replacing the class that judged a parked truck changes how far over it is" {
+  with_server(() => {
+    send_all(["CLASS {semi5}", heavy("A"), "ADVANCE 60000", "REWEIGH 1", "ADVANCE 60000"])
+    changed = semi5.replace("gross=40000 axle=11500", "gross=44000 axle=8500")
+    send_all(["DIVERT 2", "CLASS {changed}"])
+    expect send("YARD") == """
+      OK 1
+      2 truck=1 plate=A declared=42000 over=axle:2:500,axle:3:500,axle:4:500,axle:5:500,group:3:3000
+      """
   })
 }
 
@@ -128,6 +140,27 @@ test "an amendment changes only the declaration, and a reload only the load" {
   })
 }
 
+test "a reloaded truck passes only once it's amended too, and its earlier weighings don't change" {
+  with_server(() => {
+    send_all(["CLASS {semi5}", "AUTODIVERT on", heavy("A"), lawful("B"), "ADVANCE 120000"])
+    overloaded = send("WEIGHING 1")
+    send_all(["RELOAD 1 axles=6000,10000,8000,8000,8000", "RECALL 1", "ADVANCE 60000"])
+    misdeclared = send("WEIGHING 3")
+    expect misdeclared.starts_with(
+      "OK 3 truck=1 plate=A reweigh_of=1 declared=42000 verdict=hold findings=misdeclared "
+        + "class=semi5 gross=40000 "
+    )
+    expect weighing_has(3, "outcome=diverted")
+    expect send("AMEND 1 tare=14000 cargo=26000") == "ERR gone"
+
+    send_all(["AMEND 3 tare=14000 cargo=26000", "RECALL 3", "ADVANCE 60000"])
+    expect weighing_has(4, "reweigh_of=3 declared=40000 verdict=pass outcome=passed")
+    expect send("WEIGHING 1") == overloaded and send("WEIGHING 3") == misdeclared
+    expect actions(3) == ["OK 2", "amend tare=14000 cargo=26000", "recall"]
+    expect values_of("time", send("ACTIONS 3")).size == 2 and send("ACTIONS 2") == "OK 0"
+  })
+}
+
 test "a bad amendment or reload is told what's wrong with it, and changes nothing" {
   with_server(() => {
     park(1)
@@ -157,6 +190,17 @@ test "a bad amendment or reload is told what's wrong with it, and changes nothin
     expect actions(1) == ["OK 0"] and actions(2) == ["OK 0"]
     send_all(["CLASS {rigid}", "RECALL 1", "DIVERT 2", "ADVANCE 60000"])
     expect outcomes() == ["diverted", "diverted", "passed"]
+  })
+}
+
+test "ACTIONS lists no order that was refused, during a stay or after it" {
+  with_server(() => {
+    send_all(["CLASS {semi5}", "AUTODIVERT on", heavy("A"), "ADVANCE 60000"])
+    expect send("RELOAD 1 axles=6000,9000") == "ERR bad axles"
+    expect send("AMEND 1 tare=14000") == "ERR bad cargo"
+    expect send("RELEASE 1") == "ERR gone" and send("RECALL 99") == "ERR missing"
+    expect send("TURNBACK 1") == "OK" and send("RECALL 1") == "ERR gone"
+    expect actions(1) == ["OK 1", "turnback"]
   })
 }
 
