@@ -1,8 +1,7 @@
 // These tests run the real main on a simulated network, disk and clock.
 import server/scenarios { write_bytes }
 import ./scenes/client {
-  actions, kill_and_restart, outcomes, send, send_all, status_of, status_while_approaching,
-  weighing_has,
+  kill_and_restart, send, send_all, status_of, status_while_approaching, weighing_has,
 }
 import ./scenes/requests { heavy, lawful, semi5 }
 
@@ -14,72 +13,6 @@ pub fn with_server(scenario: fn()) {
 }
 
 pub fn in_real_time(scenario: fn()) { scenarios.run(main, settings: ["--port", "8090"], scenario) }
-
-// ## Turning back a truck that hasn't been weighed
-
-// These are the owner's cases. Each one carries on from the last.
-test "unweighed trucks are turned back as the owner described it" {
-  with_server(() => {
-    send_all(["CLASS {semi5}"])
-    turn_back_from_the_queue()
-    turn_back_from_the_lane()
-    refuse_a_truck_that_was_weighed()
-    make_way_for_a_recalled_truck()
-    refuse_bad_ids()
-    free_a_place_in_a_full_queue()
-  })
-}
-
-fn turn_back_from_the_queue() {
-  for id in 1..=4 { expect send(lawful("A")) == "OK {id}" }
-  expect send("TURNBACK truck=3") == "OK" and send("TURNBACK truck=3") == "ERR gone"
-  expect send("STATUS") == status_while_approaching(truck: 1, queued: 2, weighings: 0)
-}
-
-fn turn_back_from_the_lane() {
-  send_all(["ADVANCE 2000", "TURNBACK truck=1", "ADVANCE 4999"])
-  expect send("STATUS") == status_while_approaching(truck: 2, queued: 1, weighings: 0)
-
-  kill_and_restart()
-  send_all(["ADVANCE 120000"])
-  expect outcomes() == ["passed", "passed"]
-  expect weighing_has(1, "truck=2") and weighing_has(2, "truck=4")
-  for id in 1..=3 { expect send("TURNBACK truck={id}") == "ERR gone" }
-}
-
-fn refuse_a_truck_that_was_weighed() {
-  expect [heavy("B"), lawful("C"), lawful("D")].map(truck => send(truck))
-    == ["OK 5", "OK 6", "OK 7"]
-  send_all(["ADVANCE 60000"])
-  expect weighing_has(3, "outcome=waiting") and send("TURNBACK truck=5") == "ERR gone"
-  for request in ["REWEIGH 3", "ADVANCE 60000", "DIVERT 4", "RECALL 4"] {
-    expect send(request) == "OK" and send("TURNBACK truck=5") == "ERR gone"
-  }
-
-  expect send("STATUS") == status_while_approaching(truck: 6, queued: 2, weighings: 4)
-}
-
-fn make_way_for_a_recalled_truck() {
-  expect send("TURNBACK truck=6") == "OK"
-  expect send("STATUS") == status_while_approaching(truck: 5, queued: 1, weighings: 4)
-
-  send_all(["ADVANCE 60000", "DIVERT 5", "TURNBACK 5", "ADVANCE 60000"])
-  expect weighing_has(5, "truck=5 reweigh_of=4") and weighing_has(6, "truck=7 outcome=passed")
-  expect actions(4) == ["OK 1", "recall"] and actions(5) == ["OK 1", "turnback"]
-}
-
-fn refuse_bad_ids() {
-  expect send("TURNBACK truck=8") == "ERR missing" and send("TURNBACK truck=0") == "ERR missing"
-  expect send("TURNBACK truck=x") == "ERR bad truck" and send("TURNBACK truck=") == "ERR bad truck"
-  expect send("TURNBACK truck=7 now") == "ERR args"
-}
-
-fn free_a_place_in_a_full_queue() {
-  for id in 8..=1_008 { expect send(lawful("E")) == "OK {id}" }
-  expect send(lawful("F")) == "ERR full"
-  expect send("TURNBACK truck=1008") == "OK" and send(lawful("F")) == "OK 1009"
-  expect send("STATUS") == status_while_approaching(truck: 8, queued: 1_000, weighings: 6)
-}
 
 // ## A shift at the desk
 

@@ -2,7 +2,9 @@
 import server/scenarios { power_loss, start }
 import ../main { with_server }
 import ../replies { values_of }
-import ./client { kill_and_restart, park, send, send_all, send_as, status_while_approaching }
+import ./client {
+  kill_and_restart, outcomes, park, send, send_all, send_as, status_while_approaching, weighing_has,
+}
 import ./requests { good_truck, lawful, rigid, semi5 }
 
 with scenarios
@@ -112,6 +114,22 @@ test "whatever fails, a parked truck is in one place, and an order is listed exa
     expect send_as("later", "YARD")
       == "OK 1\n{if was_recalled { 2 } else { 1 }} truck=1 plate=OK-1 "
         + "declared={if was_amended { 3 } else { 16_000 }}"
+  })
+}
+
+test "after a crash, trucks that were turned back stay gone, and use up no weighing's number" {
+  with_server(() => {
+    send_all(["CLASS {semi5}"])
+    for id in 1..=4 { expect send(lawful("A")) == "OK {id}" }
+    send_all(["TURNBACK truck=3", "ADVANCE 2000", "TURNBACK truck=1", "ADVANCE 4999"])
+    expect send("STATUS") == status_while_approaching(truck: 2, queued: 1, weighings: 0)
+
+    kill_and_restart()
+    send_all(["ADVANCE 120000"])
+    expect outcomes() == ["passed", "passed"]
+    expect weighing_has(1, "truck=2") and weighing_has(2, "truck=4")
+    for id in 1..=3 { expect send("TURNBACK truck={id}") == "ERR gone" }
+    expect send(lawful("B")) == "OK 5"
   })
 }
 

@@ -4,24 +4,63 @@ import server/scenarios
 import ../main { with_server }
 import ../replies { values_of }
 import ./client {
-  outcomes, send, send_all, send_as, status_of, status_while_approaching, weighing_has,
+  actions, outcomes, send, send_all, send_as, status_of, status_while_approaching, weighing_has,
 }
-import ./requests { good_truck, other_truck, rigid }
+import ./requests { good_truck, heavy, lawful, other_truck, rigid, semi5 }
 
 with scenarios
+
+test "a queued truck is turned back once, and the others keep their turns" {
+  with_server(() => {
+    send_all(["CLASS {semi5}"])
+    for id in 1..=4 { expect send(lawful("A")) == "OK {id}" }
+    expect send("TURNBACK truck=3") == "OK" and send("TURNBACK truck=3") == "ERR gone"
+    expect send("STATUS") == status_while_approaching(truck: 1, queued: 2, weighings: 0)
+
+    send_all(["ADVANCE 120000"])
+    expect values_of("truck", send("POLL 0")) == ["1", "2", "4"]
+  })
+}
+
+test "a turnback frees a place in a full queue, but not its truck's id" {
+  with_server(() => {
+    for id in 1..=1_001 { expect send(lawful("A")) == "OK {id}" }
+    expect send(lawful("B")) == "ERR full"
+    expect send("TURNBACK truck=1001") == "OK" and send(lawful("B")) == "OK 1002"
+    expect send("STATUS") == status_while_approaching(truck: 1, queued: 1_000, weighings: 0)
+  })
+}
+
+test "a lane that a turnback empties goes to a recalled truck before a queued one" {
+  with_server(() => {
+    send_all(["CLASS {semi5}", heavy("A"), lawful("B"), lawful("C"), "ADVANCE 60000"])
+    send_all(["DIVERT 1", "RECALL 1"])
+    expect send("TURNBACK truck=2") == "OK"
+    expect send("STATUS") == status_while_approaching(truck: 1, queued: 1, weighings: 1)
+
+    send_all(["ADVANCE 60000", "DIVERT 2", "TURNBACK 2", "ADVANCE 60000"])
+    expect weighing_has(2, "truck=1 reweigh_of=1") and weighing_has(3, "truck=3 outcome=passed")
+    expect actions(1) == ["OK 1", "recall"] and actions(2) == ["OK 1", "turnback"]
+  })
+}
 
 test "a bad turnback is told what's wrong with it, and changes nothing" {
   with_server(() => {
     send_all([good_truck, good_truck])
     for (words, reply) in [
       ("truck=1 truck=2", "ERR args"),
+      ("truck=1 now", "ERR args"),
       ("truck=x now", "ERR args"),
       ("1 truck=1", "ERR args"),
+      ("truck=", "ERR bad truck"),
+      ("truck=x", "ERR bad truck"),
       ("truck=-1", "ERR bad truck"),
       ("truck=+1", "ERR bad truck"),
       ("truck=1,2", "ERR bad truck"),
       ("truck=9223372036854775808", "ERR bad truck"),
       ("truck=9223372036854775807", "ERR missing"),
+      ("truck=0", "ERR missing"),
+      ("truck=3", "ERR missing"),
       ("truck", "ERR bad number"),
       ("plate=OK-1", "ERR bad number"),
       ("1", "ERR missing"),
@@ -75,6 +114,21 @@ test "a truck can't be turned back by its id once it has passed" {
     send_all(["CLASS {rigid}", good_truck, "ADVANCE {ms}"])
     status = send("STATUS")
     expect send("TURNBACK truck=1") == "ERR gone" and send("STATUS") == status
+  })
+}
+
+test "a held truck can't be turned back by its id, whether it's waiting, parked or sent round" {
+  with_server(() => {
+    send_all(["CLASS {semi5}"])
+    expect [heavy("A"), lawful("B"), lawful("C")].map(truck => send(truck))
+      == ["OK 1", "OK 2", "OK 3"]
+    send_all(["ADVANCE 60000"])
+    expect weighing_has(1, "outcome=waiting") and send("TURNBACK truck=1") == "ERR gone"
+    for request in ["REWEIGH 1", "ADVANCE 60000", "DIVERT 2", "RECALL 2"] {
+      expect send(request) == "OK" and send("TURNBACK truck=1") == "ERR gone"
+    }
+
+    expect send("STATUS") == status_while_approaching(truck: 2, queued: 2, weighings: 2)
   })
 }
 
