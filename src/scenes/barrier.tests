@@ -3,8 +3,8 @@ import tasks
 import server/scenarios
 import ../main { with_server }
 import ../replies { values_of }
-import ./client { outcomes, send, send_all, send_as, status_of }
-import ./requests { good_truck, rigid }
+import ./client { kill_and_restart, outcomes, send, send_all, send_as, status_of }
+import ./requests { good_truck, heavy, rigid, semi5 }
 
 with scenarios
 
@@ -42,6 +42,19 @@ test "a reweigh cancels a release" {
 
     send_all(["ADVANCE 60000"])
     expect outcomes() == ["reweighed", "waiting"]
+  })
+}
+
+test "STATUS shows a release through a closed barrier and a crash, until a reweigh cancels it" {
+  with_server(() => {
+    send_all(["CLASS {semi5}", heavy("A"), "ADVANCE 60000"])
+    send_all(["RELEASE 1", "BARRIER closed", "ADVANCE 86400000"])
+    kill_and_restart()
+    held = "OK lane=waiting truck=1 loop=clear barrier=down mode=closed queued=0"
+    expect send("STATUS") == "{held} weighings=1 release=1"
+
+    send_all(["REWEIGH 1", "ADVANCE 60000"])
+    expect send("STATUS") == "{held} weighings=2"
   })
 }
 

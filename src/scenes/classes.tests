@@ -3,7 +3,7 @@ import tasks
 import server/scenarios { power_loss, start }
 import ../main { with_server }
 import ./client { send, send_as }
-import ./requests { rigid, semi }
+import ./requests { rigid, semi, semi5 }
 
 with scenarios
 
@@ -48,6 +48,31 @@ test "a bad class is told what's wrong with it" {
     }
 
     expect send("CLASSES") == "OK 1\n{rigid}"
+  })
+}
+
+test "a class that forgets one group limit is refused, but one that gives neither isn't" {
+  with_server(() => {
+    no_tridem = semi5.replace(" tridem=24000", "")
+    no_tandem = semi5.replace(" tandem=18000", "")
+    neither = no_tridem.replace(" tandem=18000", "")
+    expect send("CLASS {no_tridem}") == "ERR bad tridem"
+    expect send("CLASS {no_tandem}") == "ERR bad tandem"
+    expect send("CLASSES") == "OK 0"
+
+    expect send("CLASS {neither}") == "OK" and send("CLASS {semi5}") == "OK"
+    expect send("CLASS {no_tridem}") == "ERR bad tridem"
+    expect send("CLASSES") == "OK 1\n{semi5}"
+  })
+}
+
+test "a class needs a group's limit only if its ranges allow that group, to the millimeter" {
+  with_server(() => {
+    four = "four gross=32000 axle=11500 spacings=3000-5000,1000-1800"
+    expect send("CLASS {four},1000-1800 tridem=24000") == "OK"
+    expect send("CLASS {four},1000-1801 tridem=24000") == "ERR bad tandem"
+    expect send("CLASS {four},1801-2100 tandem=18000") == "OK"
+    expect send("CLASS {four},1800-2100 tandem=18000") == "ERR bad tridem"
   })
 }
 

@@ -15,6 +15,14 @@ test "a line that isn't a command closes the connection, and the lines after it 
   })
 }
 
+test "a blank line is answered, and the connection carries on as before" {
+  with_server(() => {
+    expect send("") == "ERR empty" and send("   ") == "ERR empty" and send("TOLERANCE") == "OK 200"
+    reply = write_bytes("client", "HELLO\n", 1s)
+    expect reply.bytes() == "ERR unknown\n" and reply.is_closed()
+  })
+}
+
 const blanks: List<Text> = ["", " ", "\t", "\r"]
 
 // A form feed, a vertical tab, a no-break space, a NUL and a letter.

@@ -10,6 +10,39 @@ import ./requests { good_truck, heavy, lawful, other_truck, rigid, semi5 }
 
 with scenarios
 
+// ## QUEUE
+
+test "QUEUE lists a truck until it's weighed, and one that was sent twice has two ids" {
+  with_server(() => {
+    expect send("QUEUE") == "OK 0" and send("QUEUE 1") == "ERR args"
+    send_all([lawful("A"), heavy("B"), heavy("B")])
+    twins = "2 plate=B declared=42000\n3 plate=B declared=42000"
+    all_three = "OK 3\n1 plate=A declared=40000\n{twins}"
+    expect send("QUEUE") == all_three
+
+    send_all(["ADVANCE 10000"])
+    expect status_of("lane") == "crossing" and send("QUEUE") == all_three
+
+    send_all(["ADVANCE 60000"])
+    expect weighing_has(1, "plate=A findings=unclassified outcome=waiting")
+    expect send("QUEUE") == "OK 2\n{twins}"
+  })
+}
+
+test "QUEUE leaves out a truck that has driven out, is recalled or was turned back" {
+  with_server(() => {
+    send_all(["CLASS {semi5}", lawful("A"), "ADVANCE 60000"])
+    expect send("QUEUE") == "OK 0"
+
+    send_all([heavy("B"), heavy("C"), heavy("C"), "ADVANCE 60000"])
+    send_all(["DIVERT 2", "RECALL 2", "TURNBACK truck=3"])
+    expect send("STATUS") == status_while_approaching(truck: 2, queued: 1, weighings: 2)
+    expect send("QUEUE") == "OK 1\n4 plate=C declared=42000"
+  })
+}
+
+// ## TURNBACK truck=ID
+
 test "a queued truck is turned back once, and the others keep their turns" {
   with_server(() => {
     send_all(["CLASS {semi5}"])
