@@ -3,8 +3,8 @@ import tasks
 import server/scenarios
 import ../main { with_server }
 import ../replies { values_of }
-import ./client { kill_and_restart, outcomes, send, send_all, send_as, status_of }
-import ./requests { good_truck, heavy, rigid, semi5 }
+import ./client { kill_and_restart, outcomes, send, send_all, send_as, status_of, weighing_has }
+import ./requests { good_truck, heavy, lawful, rigid, semi5 }
 
 with scenarios
 
@@ -69,6 +69,33 @@ test "a release is shown before its truck sets off, even if the arm is already u
     send_all(["ADVANCE 0"])
     expect send("STATUS")
       == "OK lane=leaving truck=1 loop=occupied barrier=up mode=auto queued=0 weighings=1"
+  })
+}
+
+test "a truck that's released at a raised arm waits for an accepted order that isn't a release" {
+  with_server(() => {
+    send_all(["BARRIER open", good_truck, "ADVANCE 6000", "BARRIER auto", "ADVANCE 7500"])
+    send_all(["RELEASE 1"])
+    expect send("RELEASE 1") == "OK" and send("REWEIGH 2") == "ERR missing"
+    expect send("STATUS")
+      == "OK lane=waiting truck=1 loop=clear barrier=up mode=auto queued=0 weighings=1 release=1"
+
+    send_all(["TOLERANCE 200"])
+    expect send("STATUS")
+      == "OK lane=leaving truck=1 loop=occupied barrier=up mode=auto queued=0 weighings=1"
+    expect weighing_has(1, "outcome=released")
+  })
+}
+
+test "a release of a truck that passed is shown, but the truck leaves by its pass" {
+  with_server(() => {
+    send_all(["CLASS {semi5}", lawful("A"), "ADVANCE 18000", "RELEASE 1"])
+    expect send("STATUS")
+      == "OK lane=waiting truck=1 loop=clear barrier=rising mode=auto queued=0 weighings=1 "
+        + "release=1"
+
+    send_all(["ADVANCE 60000"])
+    expect weighing_has(1, "outcome=passed")
   })
 }
 

@@ -51,6 +51,13 @@ test "a bad class is told what's wrong with it" {
   })
 }
 
+test "a class's name may have 32 letters and no more" {
+  with_server(() => {
+    expect send("CLASS {semi5.replace("semi5", "a".repeat(33))}") == "ERR bad name"
+    expect send("CLASS {semi5.replace("semi5", "a".repeat(32))}") == "OK"
+  })
+}
+
 test "a class that forgets one group limit is refused, but one that gives neither isn't" {
   with_server(() => {
     no_tridem = semi5.replace(" tridem=24000", "")

@@ -15,6 +15,20 @@ test "a line that isn't a command closes the connection, and the lines after it 
   })
 }
 
+const commands: List<Text> = [
+  "CLASS", "UNCLASS", "CLASSES", "TOLERANCE", "TRUCK", "TURNBACK", "QUEUE", "ADVANCE", "STATUS",
+  "WEIGHING", "POLL", "SIGNALS", "LIMITS", "REWEIGH", "RELEASE", "DIVERT", "BARRIER", "AUTODIVERT",
+  "YARD", "AMEND", "RELOAD", "RECALL", "ACTIONS",
+]
+
+test "a command with the wrong words keeps the connection, but one in lower case is unknown" {
+  with_server(() => {
+    for command in commands { expect send("{command} 1 1") == "ERR args" }
+    reply = write_bytes("client", "status\n", 1s)
+    expect reply.bytes() == "ERR unknown\n" and reply.is_closed()
+  })
+}
+
 test "a blank line is answered, and the connection carries on as before" {
   with_server(() => {
     expect send("") == "ERR empty" and send("   ") == "ERR empty" and send("TOLERANCE") == "OK 200"
@@ -52,4 +66,17 @@ test "a line that's too long closes the connection" {
     expect reply.bytes() == "ERR long\n"
     expect reply.is_closed()
   })
+}
+
+test "a line may have 4,096 bytes and no more, even if it's blank" {
+  (request, answer) = each(("TOLERANCE", "OK 200"), ("", "ERR empty"))
+  with_server(() => {
+    expect send(request.pad_end(4_096)) == answer
+    reply = write_bytes("client", "{request.pad_end(4_097)}\n", 1s)
+    expect reply.bytes() == "ERR long\n" and reply.is_closed()
+  })
+}
+
+test "a line may end with a carriage return" {
+  with_server(() => { expect send("TOLERANCE\r") == "OK 200" })
 }

@@ -21,6 +21,17 @@ test "a new tolerance or class applies to later weighings, and not to earlier on
   })
 }
 
+test "a truck that has passed still drives out if its class is tightened while it waits" {
+  with_server(() => {
+    send_all(["CLASS {semi5}", "BARRIER closed", lawful("A"), "ADVANCE 60000"])
+    tight = semi5.replace("gross=40000", "gross=30000")
+    send_all(["CLASS {tight}", "BARRIER auto", "ADVANCE 60000"])
+    expect weighing_has(1, "outcome=passed")
+    expect send("LIMITS 1")
+      == "OK tolerance=200 class=semi5 gross=40000 axle=11500 tandem=18000 tridem=24000"
+  })
+}
+
 test "LIMITS shows what judged a weighing, whatever becomes of the class or the tolerance" {
   with_server(() => {
     send_all(["CLASS {semi5}", heavy("A"), "ADVANCE 60000"])

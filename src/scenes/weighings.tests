@@ -3,7 +3,7 @@ import server/scenarios
 import ../main { with_server }
 import ../replies { values_of, without_time }
 import ./client { send, send_all }
-import ./requests { good_truck, rigid, semi }
+import ./requests { good_truck, lawful, rigid, semi }
 
 with scenarios
 
@@ -117,5 +117,12 @@ test "a bad truck or number is told what's wrong with it" {
     }
 
     expect send(good_truck) == "OK 1"
+  })
+}
+
+test "a plate may have 32 letters and no more" {
+  with_server(() => {
+    expect send(lawful("A".repeat(33))) == "ERR bad plate"
+    expect send(lawful("A".repeat(32))) == "OK 1"
   })
 }

@@ -99,6 +99,21 @@ test "a recalled truck crosses as a reweigh does, and its earlier pass or releas
   })
 }
 
+test "a recall can't be taken back, and an open barrier lets its truck out still overloaded" {
+  with_server(() => {
+    send_all(["CLASS {semi5}", "AUTODIVERT on", heavy("A"), "ADVANCE 60000"])
+    send_all([lawful("B"), "RECALL 1"])
+    for order in ["TURNBACK 1", "TURNBACK truck=1", "AMEND 1 tare=14000 cargo=26000"] {
+      expect send(order) == "ERR gone"
+    }
+
+    send_all(["BARRIER open", "ADVANCE 60000"])
+    expect weighing_has(2, "truck=2 outcome=passed")
+    expect weighing_has(3, "truck=1 reweigh_of=1 verdict=hold outcome=waved")
+    expect send("YARD") == "OK 0"
+  })
+}
+
 test "a truck that's turned back frees its place, and never comes to the lane" {
   with_server(() => {
     park(1)
@@ -116,6 +131,17 @@ test "a truck that's turned back frees its place, and never comes to the lane" {
 
     send_all(["BARRIER open", "ADVANCE 60000"])
     expect outcomes() == ["diverted", "waved"] and actions(1) == ["OK 1", "turnback"]
+  })
+}
+
+test "a plate that was turned back can queue again, as a new truck" {
+  with_server(() => {
+    send_all(["CLASS {semi5}", heavy("A"), "ADVANCE 60000", "DIVERT 1", "TURNBACK 1"])
+    expect send(lawful("A")) == "OK 2"
+
+    send_all(["ADVANCE 60000"])
+    expect weighing_has(2, "truck=2 plate=A verdict=pass outcome=passed")
+    expect values_of("reweigh_of", send("WEIGHING 2")) == [] and send("ACTIONS 2") == "OK 0"
   })
 }
 
