@@ -44,45 +44,58 @@ pub fn parse(line: [u8]) -> Request {
 
   text = line.utf8() else fail Rejection.unknown
   words = text.words().list()
-  match words[..] {
-    ["CLASS", name, ..] => :command(:put_class(parse_class(name, words[2..])))
-    ["UNCLASS", name] => :command(:remove_class(parse_name(name)))
-    ["CLASSES"] => :query(:classes)
-    ["TOLERANCE"] => :query(:tolerance)
-    ["TOLERANCE", weight] =>
-      :command(:set_tolerance(parse_kilograms(weight) else fail Rejection.bad("weight")))
-    ["TRUCK", plate, ..] => :command(:enqueue(parse_truck(plate, words[2..])))
-    ["ADVANCE", ms] => :command(:advance(parse_advance(ms) else fail Rejection.bad("time")))
-    ["REWEIGH", number] => :command(:reweigh(parse_number(number)))
-    ["RELEASE", number] => :command(:release(parse_number(number)))
-    ["DIVERT", number] => :command(:divert(parse_number(number)))
-    ["BARRIER", mode] => :command(:set_mode(Mode.from_name(mode) else fail Rejection.bad("mode")))
-    ["STATUS"] => :query(:status)
-    ["QUEUE"] => :query(:queue)
-    ["WEIGHING", number] => :query(:weighing(parse_number(number)))
-    ["POLL", after] => :query(:poll(parse_number(after)))
-    ["SIGNALS", number] => :query(:signals(parse_number(number)))
-    ["LIMITS", number] => :query(:limits(parse_number(number)))
-    ["AUTODIVERT"] => :query(:auto_divert)
-    ["AUTODIVERT", "on"] => :command(:set_auto_divert(true))
-    ["AUTODIVERT", "off"] => :command(:set_auto_divert(false))
-    ["AUTODIVERT", _] => fail Rejection.bad("mode")
-    ["YARD"] => :query(:yard)
-    ["AMEND", number, ..] => :command(:yard_order(parse_number(number), parse_amend(words[2..])))
-    ["RELOAD", number, ..] => :command(:yard_order(parse_number(number), parse_reload(words[2..])))
-    ["RECALL", number] => :command(:yard_order(parse_number(number), :recall))
-    ["TURNBACK", word] => :command(parse_turnback(word))
-    ["ACTIONS", number] => :query(:actions(parse_number(number)))
-    [word, ..] if is_command(word) => fail Rejection.args
+  verb = words.first() else fail Rejection.unknown
+  args = words[1..]
+
+  // Only the verb decides whether a line is `unknown`, since that closes the connection.
+  match verb {
+    "CLASS" => :command(:put_class(parse_class(args)))
+    "UNCLASS" => :command(:remove_class(parse_name(only_word(args))))
+    "CLASSES" => bare_query(:classes, args)
+    "TOLERANCE" if args.is_empty() => :query(:tolerance)
+    "TOLERANCE" => :command(:set_tolerance(parse_tolerance(only_word(args))))
+    "TRUCK" => :command(:enqueue(parse_truck(args)))
+    "ADVANCE" => :command(:advance(parse_advance(only_word(args)) else fail Rejection.bad("time")))
+    "REWEIGH" => :command(:reweigh(only_number(args)))
+    "RELEASE" => :command(:release(only_number(args)))
+    "DIVERT" => :command(:divert(only_number(args)))
+    "BARRIER" =>
+      :command(:set_mode(Mode.from_name(only_word(args)) else fail Rejection.bad("mode")))
+    "STATUS" => bare_query(:status, args)
+    "QUEUE" => bare_query(:queue, args)
+    "WEIGHING" => :query(:weighing(only_number(args)))
+    "POLL" => :query(:poll(only_number(args)))
+    "SIGNALS" => :query(:signals(only_number(args)))
+    "LIMITS" => :query(:limits(only_number(args)))
+    "AUTODIVERT" if args.is_empty() => :query(:auto_divert)
+    "AUTODIVERT" => :command(:set_auto_divert(parse_on_or_off(only_word(args))))
+    "YARD" => bare_query(:yard, args)
+    "AMEND" => :command(parse_amend(args))
+    "RELOAD" => :command(parse_reload(args))
+    "RECALL" => :command(:yard_order(only_number(args), :recall))
+    "TURNBACK" => :command(parse_turnback(only_word(args)))
+    "ACTIONS" => :query(:actions(only_number(args)))
     else => fail Rejection.unknown
   }
 }
 
-fn is_command(word: Str) -> Bool {
-  word is "CLASS" | "UNCLASS" | "CLASSES" | "TRUCK" | "ADVANCE" | "STATUS" | "WEIGHING" | "POLL"
-    | "SIGNALS" | "TOLERANCE" | "REWEIGH" | "RELEASE" | "DIVERT" | "BARRIER" | "AUTODIVERT" | "YARD"
-    | "AMEND" | "RELOAD" | "RECALL" | "TURNBACK" | "ACTIONS" | "LIMITS" | "QUEUE"
+// ## How many words a verb takes
+
+fn bare_query(query: Query, args: [Str]) -> Request {
+  if not args.is_empty() { fail Rejection.args }
+  :query(query)
 }
+
+fn first_word(args: [Str]) -> Str { args.first() else fail Rejection.args }
+
+fn only_word(args: [Str]) -> Str {
+  [word] = args else fail Rejection.args
+  word
+}
+
+fn only_number(args: [Str]) -> WeighingNumber { parse_number(only_word(args)) }
+
+// ## Single words
 
 fn parse_name(word: Str) -> Name { Name.of(word) else fail Rejection.bad("name") }
 
@@ -96,6 +109,18 @@ fn parse_turnback(word: Str) -> Command {
   :turn_back(TruckId(id.parse_digits(10) else fail Rejection.bad("truck")))
 }
 
+fn parse_tolerance(word: Str) -> Kilograms {
+  parse_kilograms(word) else fail Rejection.bad("weight")
+}
+
+fn parse_on_or_off(word: Str) -> Bool {
+  match word {
+    "on" => true
+    "off" => false
+    else => fail Rejection.bad("mode")
+  }
+}
+
 fn parse_advance(text: Str) -> Advance? { Advance.of(Duration.from_ms(try text.parse_digits(10))) }
 
 fn parse_kilograms(text: Str) -> Kilograms? { Kilograms.of(try text.parse_digits(10)) }
@@ -104,8 +129,9 @@ fn parse_spacing(text: Str) -> Spacing? { Spacing.of(try text.parse_digits(10)) 
 
 // ## Classes
 
-fn parse_class(name: Str, words: [Str]) -> Class {
-  given = Fields(words, ["spacings", "gross", "axle", "tandem", "tridem"])
+fn parse_class(args: [Str]) -> Class {
+  name = first_word(args)
+  given = Fields(args[1..], ["spacings", "gross", "axle", "tandem", "tridem"])
   spacings = given.required("spacings", text => parse_list(text, parse_spacing_range))
   if not (1 <= spacings.size < max_axles) { fail Rejection.bad("spacings") }
 
@@ -127,8 +153,9 @@ fn parse_spacing_range(text: Str) -> SpacingRange? {
 
 // ## Trucks
 
-fn parse_truck(plate: Str, words: [Str]) -> Truck {
-  given = Fields(words, ["tare", "cargo", "axles", "spacings", "speed", "script"])
+fn parse_truck(args: [Str]) -> Truck {
+  plate = first_word(args)
+  given = Fields(args[1..], ["tare", "cargo", "axles", "spacings", "speed", "script"])
   axles = parse_axles(given)
   spacings = given.required("spacings", text => parse_list(text, parse_spacing))
   if spacings.size != axles.size - 1 { fail Rejection.bad("spacings") }
@@ -175,8 +202,12 @@ fn parse_step(text: Str) -> Step? {
 
 // ## Orders for a parked truck
 
-fn parse_amend(words: [Str]) -> Order {
-  :amend(parse_declaration(Fields(words, ["tare", "cargo"])))
+fn parse_amend(args: [Str]) -> Command {
+  number = parse_number(first_word(args))
+  :yard_order(number, :amend(parse_declaration(Fields(args[1..], ["tare", "cargo"]))))
 }
 
-fn parse_reload(words: [Str]) -> Order { :reload(parse_axles(Fields(words, ["axles"]))) }
+fn parse_reload(args: [Str]) -> Command {
+  number = parse_number(first_word(args))
+  :yard_order(number, :reload(parse_axles(Fields(args[1..], ["axles"]))))
+}
