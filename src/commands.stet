@@ -59,8 +59,8 @@ fn run(edit state: State, command: Command, now: Moment) -> Text {
             and not (old state).has_issued(visit.id)
           :reweigh(number) =>
             old state.lane.stage is :waiting(waiting) and visit.is_reweigh_of(waiting.visit, number)
-          :yard_order(number, order) =>
-            (old state.yard).row(number) is some(stay) and order.turns(stay.visit, visit, number)
+          :yard_order(number, order) => (old state.yard).row(number) is some(stay)
+            and order.transforms(stay.visit, visit, number)
           else => false
         }
       }
@@ -75,7 +75,7 @@ fn run(edit state: State, command: Command, now: Moment) -> Text {
           or state.has_driven_out(visit.id)
           or (command is :yard_order(number, :turnback)
             and (old state.yard).row(number)?.visit == visit)
-          or command == :turn_back(visit.id)
+          or command == :withdraw(visit.id)
       }
     }
   }
@@ -109,7 +109,7 @@ fn run(edit state: State, command: Command, now: Moment) -> Text {
     if command is :yard_order(number, order) {
       (old state.yard).row(number) is some(stay) and match order {
         :amend(_) | :reload(_) => state.yard.row(number) is some(after)
-          and order.turns(stay.visit, after.visit, number)
+          and order.transforms(stay.visit, after.visit, number)
           and after.correction_count == stay.correction_count + 1
         :recall => state.yard.row(number) is none
         :turnback => not state.holds_id(stay.visit.id)
@@ -117,9 +117,9 @@ fn run(edit state: State, command: Command, now: Moment) -> Text {
     }
   }
 
-  // One that's turned back by its id is nowhere too, and has no weighing.
+  // One that's withdrawn is nowhere too, and has no weighing.
   claim if succeeds and (old state).has_valid_lane() and (old state).has_each_truck_once() {
-    if command is :turn_back(id) { state.is_gone(id) and not state.has_weighed(id) }
+    if command is :withdraw(id) { state.is_gone(id) and not state.has_weighed(id) }
   }
 
   claim if succeeds {
@@ -134,7 +134,7 @@ fn run(edit state: State, command: Command, now: Moment) -> Text {
   // Any other truck keeps its turn, until all that go before it have had theirs.
   claim if succeeds {
     every id: TruckId {
-      if (old state.queue).row(id) is some(truck) and command != :turn_back(id) {
+      if (old state.queue).row(id) is some(truck) and command != :withdraw(id) {
         state.queue.row(id) == truck or state.is_past_queued(id)
       }
     }
@@ -204,14 +204,14 @@ fn run(edit state: State, command: Command, now: Moment) -> Text {
     :remove_class(name) => state.remove_class(name)
     :set_tolerance(weight) => state.tolerance = weight
     :enqueue(truck) => reply.add(" {state.enqueue(truck)}")
-    :turn_back(id) => state.turn_back(id)
+    :withdraw(id) => state.withdraw(id)
     :advance(time) => state.advance(time, now)
     :reweigh(number) => state.reweigh(number)
     :release(number) => state.release(number)
     :divert(number) => state.divert(number)
     :set_mode(mode) => state.set_mode(mode)
     :set_auto_divert(is_on) => state.is_auto_diverting = is_on
-    :yard_order(number, order) => state.give_order(number, order, now)
+    :yard_order(number, order) => state.give_yard_order(number, order, now)
   }
 
   prove state.follows_from(old state)

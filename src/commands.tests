@@ -45,9 +45,9 @@ type Day {
   queue: List<Int> = [],
   coming: Turn? = none,  // It's in the lane, and is yet to be weighed.
   recalled: List<Turn> = [],
-  parked: List<Int> = [],       // By their weighings.
-  turned_back: List<Int> = [],  // Before they were weighed.
-  weighed: Set<Int> = Set(),    // By their ids.
+  parked: List<Int> = [],     // By their weighings.
+  withdrawn: List<Int> = [],  // By their ids.
+  weighed: Set<Int> = Set(),  // By their ids.
   expected: List<Expected> = [],
   outcomes: List<Text> = [],
 }
@@ -58,20 +58,20 @@ fn Day.add_truck(edit self) {
   @queue.push(@sent.size)
 }
 
-fn Day.can_turn_back(self, id: Int) -> Bool { not @turned_back.has(id) and not @weighed.has(id) }
+fn Day.can_withdraw(self, id: Int) -> Bool { not @withdrawn.has(id) and not @weighed.has(id) }
 
 // It's often about the truck that's coming, but may name any truck, or none.
-fn Day.turn_back(edit self) {
+fn Day.withdraw(edit self) {
   any_id = Sim.below(@sent.size + 2)
   id = if Sim.below(3) == 0 { @coming?.truck else any_id } else { any_id }
   reply = send(edit @state, "TURNBACK truck={id}")
   if not (1 <= id <= @sent.size) {
     expect reply == "ERR missing"
-  } else if not @can_turn_back(id) {
+  } else if not @can_withdraw(id) {
     expect reply == "ERR gone"
   } else {
     expect reply == "OK"
-    @turned_back.push(id)
+    @withdrawn.push(id)
     @queue.retain(other => other != id)
     if @coming?.truck == id { @coming = none }
   }
@@ -103,7 +103,7 @@ fn Day.remove_class(edit self, name: Str) {
 }
 
 // It's mostly about the latest weighing, but may be early or late.
-fn Day.give_order(edit self, order: Str) {
+fn Day.give_lane_order(edit self, order: Str) {
   weighing = max(@outcomes.size + sim.one_of([0, 0, 0, 0, -1, 1]), 0)
   reply = send(edit @state, "{order} {weighing}")
   if not (1 <= weighing <= @outcomes.size) {
@@ -184,7 +184,7 @@ fn Day.act(edit self) {
       @mode = sim.one_of(["auto", "auto", "open", "closed"])
       expect send(edit @state, "BARRIER {@mode}") == "OK"
     }
-    4..=7 => @give_order(sim.one_of(["REWEIGH", "DIVERT", "RELEASE"]))
+    4..=7 => @give_lane_order(sim.one_of(["REWEIGH", "DIVERT", "RELEASE"]))
     8 => @put_class(random_class())
     9 => if Sim.below(3) == 0 {
       @remove_class(random_class().name)
@@ -194,7 +194,7 @@ fn Day.act(edit self) {
     }
     10..=13 => @give_yard_order(sim.one_of(["AMEND", "RELOAD", "RECALL", "RECALL", "TURNBACK"]))
     14 => @set_auto_divert(Sim.below(3) == 0)
-    15 => @turn_back()
+    15 => @withdraw()
     else => expect send(edit @state, "ADVANCE {Sim.below(sim.one_of([5_000, 30_000]))}") == "OK"
   }
 }
@@ -276,7 +276,7 @@ fn Day.check_release(edit self, status: Str) {
 fn Day.check_queue(edit self) {
   var lines = List<Text>()
   for index, sent in @sent {
-    if @can_turn_back(index + 1) {
+    if @can_withdraw(index + 1) {
       lines.push("\n{index + 1} plate={sent.plate} declared={sent.tare + sent.cargo}")
     }
   }
@@ -311,7 +311,7 @@ fn Day.play(edit self, steps: Int) {
     @check()
   }
 
-  // No truck was lost: each that wasn't turned back is weighed once the barrier is left open.
+  // No truck was lost: each that wasn't withdrawn is weighed once the barrier is left open.
   @mode = "open"
   expect send(edit @state, "BARRIER open") == "OK"
   expect send(edit @state, "ADVANCE 86400000") == "OK"
@@ -319,7 +319,7 @@ fn Day.play(edit self, steps: Int) {
   expect @queue.is_empty() and @recalled.is_empty() and @coming is none
   expect not @outcomes.has("waiting")
   for id in 1..=@sent.size {
-    expect @expected.any(weighing => weighing.truck == id) != @turned_back.has(id)
+    expect @expected.any(weighing => weighing.truck == id) != @withdrawn.has(id)
   }
 
   for weighing in 1..=@expected.size {

@@ -149,8 +149,8 @@ pub type Lane {
   claim every method except [step] { @weighing_count == old @weighing_count }
 
   // No truck takes another's place, or leaves the lane but by the barrier, the side road or being
-  // turned back.
-  claim every method except [admit, reweigh, divert, turn_back] {
+  // withdrawn.
+  claim every method except [admit, reweigh, divert, withdraw] {
     @stage.visit() == (old @stage).visit() or (old @stage is :leaving(_) and @stage is :empty)
   }
 
@@ -275,7 +275,7 @@ pub fn Lane.divert(edit self, number: WeighingNumber) -> Visit {
 }
 
 // Returns false unless that truck is here, on its way to its first weighing.
-pub fn Lane.turn_back(edit self, id: TruckId) -> Bool {
+pub fn Lane.withdraw(edit self, id: TruckId) -> Bool {
   claim result == (old @stage).is_first_crossing(id)
   claim if result {
     @stage is :empty and not @is_loop_occupied()

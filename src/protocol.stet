@@ -30,7 +30,7 @@ pub type Command =
   | remove_class(Name)
   | set_tolerance(Kilograms)
   | enqueue(Truck)
-  | turn_back(TruckId)
+  | withdraw(TruckId)  // `TURNBACK truck=ID`, which takes out a truck that hasn't been weighed.
   | advance(Advance)
   | reweigh(WeighingNumber)
   | release(WeighingNumber)
@@ -106,7 +106,7 @@ fn parse_number(word: Str) -> WeighingNumber {
 // The word is an unweighed truck's id, or the number of a parked truck's weighing.
 fn parse_turnback(word: Str) -> Command {
   id = word.strip_prefix("truck=") else return :yard_order(parse_number(word), :turnback)
-  :turn_back(TruckId(id.parse_digits(10) else fail Rejection.bad("truck")))
+  :withdraw(TruckId(id.parse_digits(10) else fail Rejection.bad("truck")))
 }
 
 fn parse_tolerance(word: Str) -> Kilograms {

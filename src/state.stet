@@ -44,7 +44,7 @@ pub type State {
   recall_count: Int = 0,
   pub readonly recalled: store.Table<Int, Visit> = store.Table(),
 
-  // Each weighing's actions are numbered from 0.
+  // Each is under its stay's weighing, and the index that `Stay.next_action_index` gave it.
   pub readonly actions: store.Table<(WeighingNumber, Int), Action, store.OnDisk> = store.Table(),
 }
 
@@ -272,7 +272,7 @@ pub fn State.divert(edit self, number: WeighingNumber) {
 // The outcome is recorded when the truck drives out, since until then it can still be held.
 pub fn State.release(edit self, number: WeighingNumber) { @lane.release(number) }
 
-// The trucks that `turn_back` would take out, in the order of their ids.
+// The trucks that `withdraw` would take out, in the order of their ids.
 pub fn State.unweighed(self) -> List<Visit> {
   claim if @has_valid_lane() and @has_each_truck_once() {
     every visit: Visit {
@@ -287,7 +287,7 @@ pub fn State.unweighed(self) -> List<Visit> {
 }
 
 // Takes out a truck that hasn't had its first weighing. Nothing is recorded.
-pub fn State.turn_back(edit self, id: TruckId) {
+pub fn State.withdraw(edit self, id: TruckId) {
   claim if (old self).has_valid_lane() and (old self).has_each_truck_once() {
     succeeds == ((old self).holds_id(id) and not (old self).has_weighed(id))
   }
@@ -302,7 +302,7 @@ pub fn State.turn_back(edit self, id: TruckId) {
   prove if @queue.row(id) is some(truck) { @holds(Visit { id, truck }) }
   if @queue.has(id) {
     @queue.remove(id)
-  } else if not @lane.turn_back(id) {
+  } else if not @lane.withdraw(id) {
     fail if 1 <= Int(id) <= @truck_count { Rejection.gone } else { Rejection.missing }
   }
 }
@@ -314,7 +314,7 @@ pub fn State.set_mode(edit self, mode: Mode) { @lane.set_mode(mode) }
 fn State.has_room_to_park(self) -> Bool { @yard.size() < max_parked }
 
 // Carries out an order for the truck that's parked after that weighing, and records it.
-pub fn State.give_order(edit self, number: WeighingNumber, order: Order, now: Moment) {
+pub fn State.give_yard_order(edit self, number: WeighingNumber, order: Order, now: Moment) {
   // A parked truck can always be recalled or turned back, and corrected until its stay is full.
   claim if (old self).has_valid_lane() {
     succeeds
@@ -327,7 +327,7 @@ pub fn State.give_order(edit self, number: WeighingNumber, order: Order, now: Mo
 
   if not @weighings.has(number) { fail Rejection.missing }
   stay = @yard.get(number) else fail Rejection.gone
-  @actions.insert((number, stay.correction_count), Action { taken: now, order })
+  @actions.insert((number, stay.next_action_index()), Action { taken: now, order })
   match order {
     :amend(declaration) => @yard.put(number, stay.amended(declaration))
     :reload(axles) => @yard.put(number, stay.reloaded(axles))

@@ -6,7 +6,7 @@ fn is_allowed(make_edit: fn(edit State) fails Rejection) -> Bool {
   var before = State()
   weigh_one(edit before)
   before.divert(WeighingNumber(1))
-  before.give_order(WeighingNumber(1), :turnback, Moment.epoch())
+  before.give_yard_order(WeighingNumber(1), :turnback, Moment.epoch())
 
   var after = copy before, tx = saved_state.fake_tx("", Moment.epoch())
   make_edit(edit after)
@@ -63,9 +63,9 @@ test "a recalled truck neither needs nor takes a place in the queue" {
     state.divert(WeighingNumber(number))
   }
 
-  state.give_order(WeighingNumber(1), :recall, Moment.epoch())
+  state.give_yard_order(WeighingNumber(1), :recall, Moment.epoch())
   for _ in 0..max_queued { _ = state.enqueue(rigid()) }
-  state.give_order(WeighingNumber(2), :recall, Moment.epoch())
+  state.give_yard_order(WeighingNumber(2), :recall, Moment.epoch())
   expect state.queue.size() == 1_000 and state.recalled.size() == 2
 }
 

@@ -7,7 +7,7 @@ import ./units { Kilograms, WeighingNumber }
 // Amendments and reloads in all, in one stay.
 const max_corrections = 100
 
-// Any other action ends the stay.
+// A parked truck, and how many amendments and reloads it has had.
 pub data Stay { visit: Visit, correction_count: Int = 0 }
 
 pub type Order =
@@ -16,8 +16,8 @@ pub type Order =
   | recall                          // Sends it to be weighed again.
   | turnback                        // Refuses it entry for good.
 
-// Whether this order turns `before`, which is parked after that weighing, into `after`.
-pub spec fn Order.turns(self, before: Visit, after: Visit, number: WeighingNumber) -> Bool {
+// Whether this order changes `before`, which is parked after that weighing, into `after`.
+pub spec fn Order.transforms(self, before: Visit, after: Visit, number: WeighingNumber) -> Bool {
   match self {
     :amend(declaration) => after == Visit { ..before, truck: Truck { ..before.truck, declaration } }
     :reload(axles) => axles.size == before.truck.axles.size
@@ -29,6 +29,10 @@ pub spec fn Order.turns(self, before: Visit, after: Visit, number: WeighingNumbe
 
 // An order that was accepted.
 pub data Action { taken: Moment, order: Order }
+
+// A stay's actions are numbered from 0. A recall or a turnback ends the stay, so whatever the next
+// action is, all those before it were corrections.
+pub fn Stay.next_action_index(self) -> Int { @correction_count }
 
 pub fn Stay.amended(self, declaration: Declaration) -> Stay {
   @corrected(Truck { ..@visit.truck, declaration })
