@@ -260,4 +260,4 @@ verdicts.stet judges by classes.stet and groups.stet. lane.stet joins those to b
 yard.stet has a parked truck's stay, and state.stet saves it all. None of them waits or reads a
 clock. talk.stet passes requests from protocol.stet to commands.stet and queries.stet, and
 realtime.stet moves the lane. Every change goes through commands.stet. accuracy.stet has the proofs
-that tie the scale's readings to the real truck, and places.stet has the terms for where a truck is.
+that tie the scale's readings to the real truck, and terms/ has the terms that claims use.

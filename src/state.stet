@@ -1,5 +1,6 @@
-// The stored data, and the rules that every change to it has to follow.
-part places
+// The stored data, and the rules that every change to it has to follow. The terms that its claims
+// use are in terms/.
+part terms/changes, terms/invariants, terms/places
 
 import server/saved_state
 import server/store
@@ -85,8 +86,6 @@ pub State is saved_state.Stored {
 
 // They're in the order of their names.
 pub fn State.all_classes(self) -> List<Class> { @classes.all().values() }
-
-pub spec fn State.class(self, name: Name) -> Class? { @classes.row(name) }
 
 pub fn State.policy(self) -> Policy {
   claim result.tolerance == @tolerance
@@ -338,158 +337,4 @@ pub fn State.give_yard_order(edit self, number: WeighingNumber, order: Order, no
     }
     :turnback => @yard.remove(number)
   }
-}
-
-// ## What's proved of the saved data
-
-pub proof fn new_state_is_valid() {
-  claim State().has_valid_classes() and State().has_valid_lane() and State().has_each_truck_once()
-}
-
-// What `State.rules` asks, in a form that a claim can state of one part of a change.
-pub spec fn State.follows_from(self, before: State) -> Bool {
-  (if before.has_valid_classes() { @has_valid_classes() })
-    and (if before.has_valid_lane() { @has_valid_lane() })
-    and (if before.has_valid_lane() and before.has_each_truck_once() { @has_each_truck_once() })
-    and @weighings.sum_change(before.weighings, _ => 1)
-      == @lane.weighing_count - before.lane.weighing_count
-    and @recordings.has_same_origin(before.recordings)
-    and @outcomes.has_same_origin(before.outcomes)
-    and @actions.has_same_origin(before.actions)
-    and (every key: (WeighingNumber, Int) {
-      if before.actions.row(key) is some(row) { @actions.row(key) == row }
-    })
-    and every number: WeighingNumber {
-      (if before.weighings.row(number) is some(row) { @weighings.row(number) == row })
-        and (if before.recordings.row(number) is some(row) { @recordings.row(number) == row })
-        and (if before.outcomes.row(number) is some(row) { @outcomes.row(number) == row })
-    }
-}
-
-// Each class is saved under its name, and no vehicle could fit two of them.
-spec fn State.has_valid_classes(self) -> Bool {
-  (every name: Name {
-    if @classes.row(name) is some(class) { class.name == name }
-  })
-    and every first: Name, second: Name {
-      if first != second and @classes.row(first) is some(a) and @classes.row(second) is some(b) {
-        not a.overlaps(b)
-      }
-    }
-}
-
-// The records are numbered from 1 with no gaps, and a truck at the barrier or in the yard goes by
-// the weighing that's saved.
-pub spec fn State.has_valid_lane(self) -> Bool {
-  @lane.is_valid()
-    and @lane.weighing_count >= 0
-    and (every number: WeighingNumber {
-      if @yard.row(number) is some(stay) {
-        @weighings.row(number)?.weighing.truck == stay.visit.id
-          and @outcomes.row(number) == :diverted
-      }
-    })
-    and (if @lane.stage is :waiting(waiting) {
-      @weighings.row(waiting.weighing.number)?.weighing == waiting.weighing
-    })
-    and (if @lane.stage is :leaving(visit) { @has_let_out(visit) })
-    and every number: WeighingNumber {
-      if 1 <= Int(number) <= @lane.weighing_count {
-        @is_recorded(number)
-      } else {
-        @weighings.row(number) is none
-          and @recordings.row(number) is none
-          and @outcomes.row(number) is none
-      }
-    }
-}
-
-// The latest weighing is that truck's, and its outcome is one that opens the barrier.
-spec fn State.has_let_out(self, visit: Visit) -> Bool {
-  latest = WeighingNumber(@lane.weighing_count)
-  @weighings.row(latest) is some(entry)
-    and entry.weighing.is_of(visit)
-    and @outcomes.row(latest) is some(:passed | :released | :waved)
-}
-
-// It's saved under its own number with its signals, and has an outcome once its truck has gone.
-spec fn State.is_recorded(self, number: WeighingNumber) -> Bool {
-  @weighings.row(number) is some(entry)
-    and entry.weighing.number == number
-    and @recordings.row(number) is not none
-    and (@outcomes.row(number) is none)
-      == (@lane.stage is :waiting(waiting) and waiting.weighing.number == number)
-    and if @outcomes.row(number) == :passed { entry.weighing.verdict.is_pass() }
-}
-
-// Each new weighing is that policy's verdict on the signals that are saved with it, and its basis
-// is saved too.
-pub spec fn State.has_judged_since(self, before: State, policy: Policy) -> Bool {
-  every number: WeighingNumber {
-    if before.weighings.row(number) is none and @weighings.row(number) is some(entry) {
-      @recordings.row(number) is some(recording)
-        and entry.weighing.verdict
-          == judge(measure(recording.signals), entry.weighing.declaration, policy)
-        and recording.basis == policy.basis_of(entry.weighing.verdict)
-    }
-  }
-}
-
-// Each new weighing is of the truck that had its id, and is saved with that truck's signals.
-spec fn State.has_weighed_own_trucks_since(self, before: State) -> Bool {
-  every number: WeighingNumber {
-    if before.weighings.row(number) is none and @weighings.row(number) is some(entry) {
-      @recordings.row(number) is some(recording) and any visit: Visit {
-        before.holds(visit)
-          and entry.weighing.is_of(visit)
-          and recording.signals == visit.truck.cross()
-      }
-    }
-  }
-}
-
-// No order has been given. Each truck that has left the lane passed, or went by an order that
-// stood.
-spec fn State.has_obeyed_since(self, before: State) -> Bool {
-  @lane.mode == before.lane.mode
-    and @is_auto_diverting == before.is_auto_diverting
-    and every number: WeighingNumber {
-      (if @lane.stage.is_released(number) { before.lane.stage.is_released(number) })
-        and if before.outcomes.row(number) is none and @outcomes.row(number) is some(outcome) {
-          match outcome {
-            :passed => @lane.mode is not :closed
-            :released => @lane.mode is not :closed and before.lane.stage.is_released(number)
-            :waved => @lane.mode is :open
-            :reweighed => false
-            :diverted => before.weighings.row(number) is none and @calls_for_diverting(number)
-          }
-        }
-    }
-}
-
-// Whether the standing orders are for a truck with that weighing to be parked, if there's room.
-pub spec fn State.calls_for_diverting(self, number: WeighingNumber) -> Bool {
-  @is_auto_diverting
-    and @lane.mode is not :open
-    and @weighings.row(number) is some(entry)
-    and not entry.weighing.verdict.is_pass()
-}
-
-// Each new weighing that those orders are for has been diverted, unless the yard is full.
-pub spec fn State.has_auto_diverted_since(self, before: State) -> Bool {
-  every number: WeighingNumber {
-    if before.weighings.row(number) is none and @calls_for_diverting(number) {
-      @yard.row(number) is not none or @yard.size() >= 100
-    }
-  }
-}
-
-// A truck that was waiting has driven out or is still there. If it was free to go, and the barrier
-// has had time to rise, it has gone.
-pub spec fn State.has_let_go_since(self, before: State, time: Duration) -> Bool {
-  :waiting(waiting) = before.lane.stage else return true
-  is_free = before.lane.mode is not :closed
-    and (waiting.weighing.verdict.is_pass() or waiting.is_released or before.lane.mode is :open)
-  @outcomes.row(waiting.weighing.number) is some(:passed | :released | :waved)
-    or (@lane.stage == before.lane.stage and not (is_free and time >= 3s))
 }
