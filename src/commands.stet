@@ -36,7 +36,7 @@ fn run(edit state: State, command: Command, now: Moment) -> Text {
     }
   }
 
-  claim if succeeds and (old state).has_valid_lane() {
+  claim if succeeds and (old state).matches_records() {
     state.has_judged_since(old state, state.policy())
   }
 
@@ -50,7 +50,7 @@ fn run(edit state: State, command: Command, now: Moment) -> Text {
   }
 
   // A truck is the one that a caller sent, and changes only as an order for it says.
-  claim if succeeds and (old state).has_valid_lane() {
+  claim if succeeds and (old state).matches_records() {
     every visit: Visit {
       if state.holds(visit) and not (old state).holds(visit) {
         match command {
@@ -68,7 +68,7 @@ fn run(edit state: State, command: Command, now: Moment) -> Text {
   }
 
   // A truck goes only by the barrier or TURNBACK.
-  claim if succeeds and (old state).has_valid_lane() {
+  claim if succeeds and (old state).matches_records() {
     every visit: Visit {
       if (old state).holds(visit) {
         state.holds_id(visit.id)
@@ -81,7 +81,7 @@ fn run(edit state: State, command: Command, now: Moment) -> Text {
   }
 
   // Once a weighing has been made, only an order that names it can start, change or end its stay.
-  claim if succeeds and (old state).has_valid_lane() {
+  claim if succeeds and (old state).matches_records() {
     every number: WeighingNumber {
       if (old state.weighings).row(number) is not none
           and state.yard.row(number) != (old state.yard).row(number) {
@@ -105,7 +105,7 @@ fn run(edit state: State, command: Command, now: Moment) -> Text {
   }
 
   // And it's carried out. A truck that's turned back is nowhere, and its id is never issued again.
-  claim if succeeds and (old state).has_valid_lane() and (old state).has_each_truck_once() {
+  claim if succeeds and (old state).matches_records() and (old state).tracks_every_truck() {
     if command is :yard_order(number, order) {
       (old state.yard).row(number) is some(stay) and match order {
         :amend(_) | :reload(_) => state.yard.row(number) is some(after)
@@ -118,7 +118,7 @@ fn run(edit state: State, command: Command, now: Moment) -> Text {
   }
 
   // One that's withdrawn is nowhere too, and has no weighing.
-  claim if succeeds and (old state).has_valid_lane() and (old state).has_each_truck_once() {
+  claim if succeeds and (old state).matches_records() and (old state).tracks_every_truck() {
     if command is :withdraw(id) { state.is_gone(id) and not state.has_weighed(id) }
   }
 
@@ -129,7 +129,7 @@ fn run(edit state: State, command: Command, now: Moment) -> Text {
   }
 
   // A truck that's gone stays gone, and one that had no weighing never gets one.
-  claim if succeeds and (old state).has_valid_lane() { state.has_kept_gone_since(old state) }
+  claim if succeeds and (old state).matches_records() { state.has_kept_gone_since(old state) }
 
   // Any other truck keeps its turn, until all that go before it have had theirs.
   claim if succeeds {
@@ -184,10 +184,10 @@ fn run(edit state: State, command: Command, now: Moment) -> Text {
       == if command is :set_auto_divert(is_on) { is_on } else { old state.is_auto_diverting }
   }
 
-  claim if succeeds and (old state).has_valid_lane() { state.has_auto_diverted_since(old state) }
+  claim if succeeds and (old state).matches_records() { state.has_auto_diverted_since(old state) }
 
   // An order that's accepted is carried out, and a truck that may go does go.
-  claim if succeeds and (old state).has_valid_lane() {
+  claim if succeeds and (old state).matches_records() {
     match command {
       :reweigh(number) => state.outcomes.row(number) == :reweighed
       :divert(number) =>
@@ -215,7 +215,7 @@ fn run(edit state: State, command: Command, now: Moment) -> Text {
   }
 
   prove state.follows_from(old state)
-  prove if (old state).has_valid_lane() { state.has_kept_gone_since(old state) }
+  prove if (old state).matches_records() { state.has_kept_gone_since(old state) }
 
   // A truck that's now free to move sets off at once, but STATUS has to show a release first.
   if command is not :release(_) { state.advance(0s, now) }

@@ -74,9 +74,9 @@ pub State is saved_state.Stored {
     // These are proved of every change, and never run.
     if not tx.skips_proof {
       proved require if before.has_valid_classes() { after.has_valid_classes() }
-      proved require if before.has_valid_lane() { after.has_valid_lane() }
-      proved require if before.has_valid_lane() and before.has_each_truck_once() {
-        after.has_each_truck_once()
+      proved require if before.matches_records() { after.matches_records() }
+      proved require if before.matches_records() and before.tracks_every_truck() {
+        after.tracks_every_truck()
       }
     }
   }
@@ -148,32 +148,18 @@ pub fn State.enqueue(edit self, truck: Truck) -> TruckId {
 // Plays the lane for that long, and records what happens. `now` is the date for the records.
 pub fn State.advance(edit self, time: Duration, now: Moment) {
   claim @follows_from(old self) and @has_obeyed_since(old self)
-  claim if (old self).has_valid_lane() {
-    @has_judged_since(old self, @policy())
-      and @has_weighed_own_trucks_since(old self)
-      and @has_no_new_truck_since(old self)
-      and @has_lost_no_truck_since(old self)
-      and @has_only_parked_since(old self)
-      and @has_auto_diverted_since(old self)
-  }
+  claim if (old self).matches_records() { @has_handled_trucks_since(old self, @policy()) }
 
   claim @has_let_go_since(old self, time)
   claim @has_kept_turns_since(old self)
-  claim if (old self).has_valid_lane() { @has_kept_gone_since(old self) }
+  claim if (old self).matches_records() { @has_kept_gone_since(old self) }
 
   policy = @policy()
   var time_left = time
   spec start = self
   loop {
     invariant @follows_from(start) and @has_obeyed_since(start)
-    invariant if start.has_valid_lane() {
-      @has_judged_since(start, policy)
-        and @has_weighed_own_trucks_since(start)
-        and @has_no_new_truck_since(start)
-        and @has_lost_no_truck_since(start)
-        and @has_only_parked_since(start)
-        and @has_auto_diverted_since(start)
-    }
+    invariant if start.matches_records() { @has_handled_trucks_since(start, policy) }
 
     invariant (time_left == time and identical(@lane, start.lane)) or @has_let_go_since(start, time)
     invariant @has_kept_turns_since(start)
@@ -186,14 +172,7 @@ pub fn State.advance(edit self, time: Duration, now: Moment) {
 // Plays the lane up to its next event, and records that. Returns false if the time ran out first.
 fn State.step(edit self, edit time_left: Duration, policy: Policy, now: Moment) -> Bool {
   claim @follows_from(old self) and @has_obeyed_since(old self)
-  claim if (old self).has_valid_lane() {
-    @has_judged_since(old self, policy)
-      and @has_weighed_own_trucks_since(old self)
-      and @has_no_new_truck_since(old self)
-      and @has_lost_no_truck_since(old self)
-      and @has_only_parked_since(old self)
-      and @has_auto_diverted_since(old self)
-  }
+  claim if (old self).matches_records() { @has_handled_trucks_since(old self, policy) }
 
   claim @has_let_go_since(old self, old time_left)
 
@@ -224,7 +203,7 @@ fn State.should_divert(self, weighing: Weighing) -> Bool {
 
 fn State.admit_next(edit self) {
   claim @follows_from(old self) and @has_obeyed_since(old self)
-  claim if (old self).has_valid_lane() {
+  claim if (old self).matches_records() {
     @has_no_new_truck_since(old self) and @has_lost_no_truck_since(old self)
   }
 
@@ -255,7 +234,7 @@ pub fn State.reweigh(edit self, number: WeighingNumber) {
 }
 
 pub fn State.divert(edit self, number: WeighingNumber) {
-  claim if (old self).has_valid_lane() {
+  claim if (old self).matches_records() {
     succeeds
       == (old @lane.stage is :waiting(waiting)
         and waiting.weighing.number == number
@@ -273,7 +252,7 @@ pub fn State.release(edit self, number: WeighingNumber) { @lane.release(number) 
 
 // The trucks that `withdraw` would take out, in the order of their ids.
 pub fn State.unweighed(self) -> List<Visit> {
-  claim if @has_valid_lane() and @has_each_truck_once() {
+  claim if @matches_records() and @tracks_every_truck() {
     every visit: Visit {
       result.has(visit) == (@holds(visit) and not @has_weighed(visit.id))
     }
@@ -287,7 +266,7 @@ pub fn State.unweighed(self) -> List<Visit> {
 
 // Takes out a truck that hasn't had its first weighing. Nothing is recorded.
 pub fn State.withdraw(edit self, id: TruckId) {
-  claim if (old self).has_valid_lane() and (old self).has_each_truck_once() {
+  claim if (old self).matches_records() and (old self).tracks_every_truck() {
     succeeds == ((old self).holds_id(id) and not (old self).has_weighed(id))
   }
 
@@ -315,7 +294,7 @@ fn State.has_room_to_park(self) -> Bool { @yard.size() < max_parked }
 // Carries out an order for the truck that's parked after that weighing, and records it.
 pub fn State.give_yard_order(edit self, number: WeighingNumber, order: Order, now: Moment) {
   // A parked truck can always be recalled or turned back, and corrected until its stay is full.
-  claim if (old self).has_valid_lane() {
+  claim if (old self).matches_records() {
     succeeds
       == ((old @yard).row(number) is some(stay) and match order {
         :amend(_) => stay.correction_count < 100

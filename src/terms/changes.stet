@@ -4,8 +4,8 @@ part of state
 // What `State.rules` asks, in a form that a claim can state of one part of a change.
 pub spec fn State.follows_from(self, before: State) -> Bool {
   (if before.has_valid_classes() { @has_valid_classes() })
-    and (if before.has_valid_lane() { @has_valid_lane() })
-    and (if before.has_valid_lane() and before.has_each_truck_once() { @has_each_truck_once() })
+    and (if before.matches_records() { @matches_records() })
+    and (if before.matches_records() and before.tracks_every_truck() { @tracks_every_truck() })
     and @weighings.sum_change(before.weighings, _ => 1)
       == @lane.weighing_count - before.lane.weighing_count
     and @recordings.has_same_origin(before.recordings)
@@ -19,6 +19,18 @@ pub spec fn State.follows_from(self, before: State) -> Bool {
         and (if before.recordings.row(number) is some(row) { @recordings.row(number) == row })
         and (if before.outcomes.row(number) is some(row) { @outcomes.row(number) == row })
     }
+}
+
+// All that the passing of time may do to trucks. Each weighing is of its own truck and by that
+// policy, no truck appears or is lost, and the yard only gains those that are diverted as they're
+// weighed.
+spec fn State.has_handled_trucks_since(self, before: State, policy: Policy) -> Bool {
+  @has_judged_since(before, policy)
+    and @has_weighed_own_trucks_since(before)
+    and @has_no_new_truck_since(before)
+    and @has_lost_no_truck_since(before)
+    and @has_only_parked_since(before)
+    and @has_auto_diverted_since(before)
 }
 
 // ## Weighings
@@ -110,7 +122,7 @@ pub spec fn State.has_let_go_since(self, before: State, time: Duration) -> Bool 
   :waiting(waiting) = before.lane.stage else return true
   is_free = before.lane.mode is not :closed
     and (waiting.weighing.verdict.is_pass() or waiting.is_released or before.lane.mode is :open)
-  @outcomes.row(waiting.weighing.number) is some(:passed | :released | :waved)
+  @has_opened_for(waiting.weighing.number)
     or (@lane.stage == before.lane.stage and not (is_free and time >= 3s))
 }
 

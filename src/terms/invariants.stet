@@ -2,7 +2,7 @@
 part of state
 
 pub proof fn new_state_is_valid() {
-  claim State().has_valid_classes() and State().has_valid_lane() and State().has_each_truck_once()
+  claim State().has_valid_classes() and State().matches_records() and State().tracks_every_truck()
 }
 
 // ## Classes
@@ -23,38 +23,47 @@ spec fn State.has_valid_classes(self) -> Bool {
 
 // ## Records
 
-// The records are numbered from 1 with no gaps, and a truck at the barrier or in the yard goes by
-// the weighing that's saved.
-pub spec fn State.has_valid_lane(self) -> Bool {
+// The records are whole, and the lane and the yard agree with them.
+pub spec fn State.matches_records(self) -> Bool {
+  @has_valid_lane() and @has_valid_yard() and @has_whole_records()
+}
+
+// The lane is valid in itself, and a truck at the barrier goes by the weighing that's saved.
+spec fn State.has_valid_lane(self) -> Bool {
   @lane.is_valid()
     and @lane.weighing_count >= 0
-    and (every number: WeighingNumber {
-      if @yard.row(number) is some(stay) {
-        @weighings.row(number)?.weighing.truck == stay.visit.id
-          and @outcomes.row(number) == :diverted
-      }
-    })
     and (if @lane.stage is :waiting(waiting) {
       @weighings.row(waiting.weighing.number)?.weighing == waiting.weighing
     })
-    and (if @lane.stage is :leaving(visit) { @has_let_out(visit) })
-    and every number: WeighingNumber {
-      if 1 <= Int(number) <= @lane.weighing_count {
-        @is_recorded(number)
-      } else {
-        @weighings.row(number) is none
-          and @recordings.row(number) is none
-          and @outcomes.row(number) is none
-      }
-    }
+    and if @lane.stage is :leaving(visit) { @has_let_out(visit) }
 }
 
 // The latest weighing is that truck's, and its outcome is one that opens the barrier.
 spec fn State.has_let_out(self, visit: Visit) -> Bool {
   latest = WeighingNumber(@lane.weighing_count)
-  @weighings.row(latest) is some(entry)
-    and entry.weighing.is_of(visit)
-    and @outcomes.row(latest) is some(:passed | :released | :waved)
+  @weighings.row(latest) is some(entry) and entry.weighing.is_of(visit) and @has_opened_for(latest)
+}
+
+// Each truck is parked after a weighing of its own, whose outcome is `diverted`.
+spec fn State.has_valid_yard(self) -> Bool {
+  every number: WeighingNumber {
+    if @yard.row(number) is some(stay) {
+      @weighings.row(number)?.weighing.truck == stay.visit.id and @outcomes.row(number) == :diverted
+    }
+  }
+}
+
+// They're numbered from 1 up to the lane's count, with no gaps.
+spec fn State.has_whole_records(self) -> Bool {
+  every number: WeighingNumber {
+    if 1 <= Int(number) <= @lane.weighing_count {
+      @is_recorded(number)
+    } else {
+      @weighings.row(number) is none
+        and @recordings.row(number) is none
+        and @outcomes.row(number) is none
+    }
+  }
 }
 
 // It's saved under its own number with its signals, and has an outcome once its truck has gone.
@@ -69,8 +78,13 @@ spec fn State.is_recorded(self, number: WeighingNumber) -> Bool {
 
 // ## Trucks
 
+// There's one answer to where each truck is, and to whether it has been weighed.
+pub spec fn State.tracks_every_truck(self) -> Bool {
+  @has_each_truck_once() and @knows_who_was_weighed()
+}
+
 // No truck is in two places, is back after driving out, or has an id that's yet to be issued.
-pub spec fn State.has_each_truck_once(self) -> Bool {
+spec fn State.has_each_truck_once(self) -> Bool {
   (every id: TruckId {
     if @queue.row(id) is not none { @has_issued(id) }
   })
@@ -96,10 +110,8 @@ pub spec fn State.has_each_truck_once(self) -> Bool {
         visit.id != stay.visit.id
       }
     })
-    and @knows_who_was_weighed()
     and every number: WeighingNumber {
-      if @outcomes.row(number) is some(:passed | :released | :waved)
-          and @weighings.row(number) is some(entry) {
+      if @has_opened_for(number) and @weighings.row(number) is some(entry) {
         @is_gone_or_leaving(entry.weighing.truck)
       }
     }

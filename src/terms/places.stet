@@ -44,11 +44,15 @@ pub spec fn State.is_past_recalled(self, turn: Int) -> Bool {
   }
 }
 
+// Whether that weighing's outcome is one by which its truck goes past the barrier.
+spec fn State.has_opened_for(self, number: WeighingNumber) -> Bool {
+  @outcomes.row(number) is some(:passed | :released | :waved)
+}
+
 // Whether the barrier has opened for that truck.
 pub spec fn State.has_driven_out(self, id: TruckId) -> Bool {
   any number: WeighingNumber {
-    @weighings.row(number)?.weighing.truck == id
-      and @outcomes.row(number) is some(:passed | :released | :waved)
+    @weighings.row(number)?.weighing.truck == id and @has_opened_for(number)
   }
 }
 
