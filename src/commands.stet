@@ -1,4 +1,6 @@
 // The requests that write. Each edits a draft of the State, which is dropped if it's rejected.
+part terms/commands
+
 import server/rules
 import ./lane { Visit }
 import ./protocol { Command }
@@ -13,6 +15,10 @@ pub fn apply(command: Command) -> Text {
 }
 
 fn run(edit state: State, command: Command, now: Moment) -> Text {
+  spec matched_records = (old state).matches_records()
+  spec tracked_trucks = (old state).tracks_every_truck()
+
+  // Every change keeps the rules of the saved data.
   claim if succeeds { state.follows_from(old state) }
 
   // That includes this, but the proof of `State.rules` doesn't always find it there.
@@ -21,181 +27,39 @@ fn run(edit state: State, command: Command, now: Moment) -> Text {
       == state.lane.weighing_count - old state.lane.weighing_count
   }
 
-  // Trucks are judged by the classes and the tolerance that callers gave.
-  claim if succeeds {
-    state.tolerance == if command is :set_tolerance(weight) { weight } else { old state.tolerance }
+  // Verdicts: trucks are judged by the classes and the tolerance that callers gave.
+  claim if succeeds { tolerance_is_as_set(old state, command, state) }
+  claim if succeeds { classes_are_as_set(old state, command, state) }
+  claim if succeeds { no_new_class_forgets_a_group(old state, state) }
+  claim if succeeds and matched_records { state.has_judged_since(old state, state.policy()) }
+
+  // Trucks: each is the one that a caller sent, until it goes for good.
+  claim if succeeds and matched_records { trucks_change_only_by_order(old state, command, state) }
+  claim if succeeds and matched_records { no_truck_is_lost(old state, command, state) }
+  claim if succeeds and matched_records { state.has_kept_gone_since(old state) }
+  claim if succeeds { ids_stay_issued(old state, state) }
+
+  // The queue: a truck that's withdrawn is gone, and every other keeps its turn.
+  claim if succeeds and matched_records and tracked_trucks {
+    withdrawal_is_carried_out(command, state)
   }
 
-  claim if succeeds {
-    every name: Name {
-      state.class(name) == match command {
-        :put_class(class) if class.name == name => some(class)
-        :remove_class(removed) if removed == name => none
-        else => (old state).class(name)
-      }
-    }
-  }
+  claim if succeeds { queued_trucks_keep_their_turns(old state, command, state) }
+  claim if succeeds { recalled_trucks_keep_their_turns(old state, state) }
 
-  claim if succeeds and (old state).matches_records() {
-    state.has_judged_since(old state, state.policy())
-  }
+  // The barrier: it goes by the orders that callers gave.
+  claim if succeeds { mode_is_as_set(old state, command, state) }
+  claim if succeeds { releases_come_only_by_order(old state, command, state) }
+  claim if succeeds { outcomes_follow_orders(old state, command, state) }
+  claim if succeeds and matched_records { lane_order_is_carried_out(old state, command, state) }
 
-  // A class forgets a group's limit only if it was already saved that way.
-  claim if succeeds {
-    every name: Name {
-      if state.class(name) is some(class) and class.forgets_a_group() {
-        (old state).class(name) == class
-      }
-    }
-  }
-
-  // A truck is the one that a caller sent, and changes only as an order for it says.
-  claim if succeeds and (old state).matches_records() {
-    every visit: Visit {
-      if state.holds(visit) and not (old state).holds(visit) {
-        match command {
-          :enqueue(truck) => visit.truck == truck
-            and visit.reweigh_of is none
-            and not (old state).has_issued(visit.id)
-          :reweigh(number) =>
-            old state.lane.stage is :waiting(waiting) and visit.is_reweigh_of(waiting.visit, number)
-          :yard_order(number, order) => (old state.yard).row(number) is some(stay)
-            and order.transforms(stay.visit, visit, number)
-          else => false
-        }
-      }
-    }
-  }
-
-  // A truck goes only by the barrier or TURNBACK.
-  claim if succeeds and (old state).matches_records() {
-    every visit: Visit {
-      if (old state).holds(visit) {
-        state.holds_id(visit.id)
-          or state.has_driven_out(visit.id)
-          or (command is :yard_order(number, :turnback)
-            and (old state.yard).row(number)?.visit == visit)
-          or command == :withdraw(visit.id)
-      }
-    }
-  }
-
-  // Once a weighing has been made, only an order that names it can start, change or end its stay.
-  claim if succeeds and (old state).matches_records() {
-    every number: WeighingNumber {
-      if (old state.weighings).row(number) is not none
-          and state.yard.row(number) != (old state.yard).row(number) {
-        (command == :divert(number) and (old state.outcomes).row(number) is none)
-          or (command is :yard_order(named, _) and named == number)
-      }
-    }
-  }
-
-  // Each order for the yard is listed, and nothing else is.
-  claim if succeeds {
-    every key: (WeighingNumber, Int) {
-      if command is :yard_order(number, order)
-          and (old state.yard).row(number) is some(stay)
-          and key == (number, stay.correction_count) {
-        state.actions.row(key) == Action { taken: now, order }
-      } else {
-        state.actions.row(key) == (old state.actions).row(key)
-      }
-    }
-  }
-
-  // And it's carried out. A truck that's turned back is nowhere, and its id is never issued again.
-  claim if succeeds and (old state).matches_records() and (old state).tracks_every_truck() {
-    if command is :yard_order(number, order) {
-      (old state.yard).row(number) is some(stay) and match order {
-        :amend(_) | :reload(_) => state.yard.row(number) is some(after)
-          and order.transforms(stay.visit, after.visit, number)
-          and after.correction_count == stay.correction_count + 1
-        :recall => state.yard.row(number) is none
-        :turnback => not state.holds_id(stay.visit.id)
-      }
-    }
-  }
-
-  // One that's withdrawn is nowhere too, and has no weighing.
-  claim if succeeds and (old state).matches_records() and (old state).tracks_every_truck() {
-    if command is :withdraw(id) { state.is_gone(id) and not state.has_weighed(id) }
-  }
-
-  claim if succeeds {
-    every id: TruckId {
-      if (old state).has_issued(id) { state.has_issued(id) }
-    }
-  }
-
-  // A truck that's gone stays gone, and one that had no weighing never gets one.
-  claim if succeeds and (old state).matches_records() { state.has_kept_gone_since(old state) }
-
-  // Any other truck keeps its turn, until all that go before it have had theirs.
-  claim if succeeds {
-    every id: TruckId {
-      if (old state.queue).row(id) is some(truck) and command != :withdraw(id) {
-        state.queue.row(id) == truck or state.is_past_queued(id)
-      }
-    }
-  }
-
-  claim if succeeds {
-    every turn: Int {
-      if (old state.recalled).row(turn) is some(visit) {
-        state.recalled.row(turn) == visit or state.is_past_recalled(turn)
-      }
-    }
-  }
-
-  // The barrier's orders are the ones that callers gave.
-  claim if succeeds {
-    state.lane.mode == if command is :set_mode(mode) { mode } else { old state.lane.mode }
-  }
-
-  claim if succeeds {
-    every number: WeighingNumber {
-      if state.lane.stage.is_released(number) {
-        (old state.lane.stage).is_released(number) or command == :release(number)
-      }
-    }
-  }
-
-  // A truck's outcome is the one that those orders call for. A release counts only once it has been
-  // saved, and so could be seen.
-  claim if succeeds {
-    every number: WeighingNumber {
-      if (old state.outcomes).row(number) is none and state.outcomes.row(number) is some(outcome) {
-        match outcome {
-          :passed => state.lane.mode is not :closed
-          :released => state.lane.mode is not :closed and (old state.lane.stage).is_released(number)
-          :waved => state.lane.mode is :open
-          :reweighed => command == :reweigh(number)
-          :diverted => command == :divert(number)
-            or ((old state.weighings).row(number) is none and state.calls_for_diverting(number))
-        }
-      }
-    }
-  }
-
-  // AUTODIVERT is as callers set it, and parks every truck that it's for while there's room.
-  claim if succeeds {
-    state.is_auto_diverting
-      == if command is :set_auto_divert(is_on) { is_on } else { old state.is_auto_diverting }
-  }
-
-  claim if succeeds and (old state).matches_records() { state.has_auto_diverted_since(old state) }
-
-  // An order that's accepted is carried out, and a truck that may go does go.
-  claim if succeeds and (old state).matches_records() {
-    match command {
-      :reweigh(number) => state.outcomes.row(number) == :reweighed
-      :divert(number) =>
-        state.outcomes.row(number) == :diverted and state.yard.row(number)?.correction_count == 0
-      :release(number) => state.lane.stage.is_released(number)
-      :advance(time) => state.has_let_go_since(old state, time)
-      else => true
-    }
+  // The yard: trucks are parked as callers ordered, and what's done to them there is listed.
+  claim if succeeds { auto_divert_is_as_set(old state, command, state) }
+  claim if succeeds and matched_records { state.has_auto_diverted_since(old state) }
+  claim if succeeds and matched_records { stays_change_only_by_order(old state, command, state) }
+  claim if succeeds { just_yard_orders_are_listed(old state, command, state, now) }
+  claim if succeeds and matched_records and tracked_trucks {
+    yard_order_is_carried_out(old state, command, state)
   }
 
   var reply = "OK"
