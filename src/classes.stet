@@ -41,8 +41,6 @@ pub fn Class.fits(self, spacings: [Int]) -> Bool {
 
 // Whether some vehicle in the class has a group whose limit was forgotten.
 pub spec fn Class.forgets_a_group(self) -> Bool {
-  opaque
-
   any spacings: List<Int>, start: Int, end: Int {
     @describes(spacings) and is_group(spacings, start, end) and @limits.forgets(end - start)
   }

@@ -21,7 +21,8 @@ fn run(edit state: State, command: Command, now: Moment) -> Text {
   // Every change keeps the rules of the saved data.
   claim if succeeds { state.follows_from(old state) }
 
-  // That includes this, but the proof of `State.rules` doesn't always find it there.
+  // This repeats a part of `follows_from`. Without it, the proof that every weighing is recorded,
+  // in `State.rules`, doesn't find that part.
   claim if succeeds {
     state.weighings.sum_change(old state.weighings, _ => 1)
       == state.lane.weighing_count - old state.lane.weighing_count
@@ -78,8 +79,8 @@ fn run(edit state: State, command: Command, now: Moment) -> Text {
     :yard_order(number, order) => state.give_yard_order(number, order, now)
   }
 
+  // This splits the proof in two. Across both the command and the advance, its search runs out.
   prove state.follows_from(old state)
-  prove if (old state).matches_records() { state.has_kept_gone_since(old state) }
 
   // A truck that's now free to move sets off at once, but STATUS has to show a release first.
   if command is not :release(_) { state.advance(0s, now) }

@@ -29,16 +29,12 @@ spec fn State.has_left_lane(self, id: TruckId) -> Bool {
 
 // Neither that truck nor any that goes before it is still queued or recalled.
 pub spec fn State.is_past_queued(self, id: TruckId) -> Bool {
-  opaque
-
   (every earlier: TruckId {
     if Int(earlier) <= Int(id) { @queue.row(earlier) is none }
   }) and every turn: Int { @recalled.row(turn) is none }
 }
 
 pub spec fn State.is_past_recalled(self, turn: Int) -> Bool {
-  opaque
-
   every earlier: Int {
     if earlier <= turn { @recalled.row(earlier) is none }
   }
