@@ -16,5 +16,5 @@ Add another whenever you change a type that's saved:
 
        tar -czf test/folders/before-CHANGE.tar.gz --exclude='*room' -C tmp/saved .
 
-4. Add a part to test/run.sh that begins with `start_on_folder before-CHANGE`, and say there what
-   the folder holds.
+4. Add a part to test/earlier-data.sh that begins with `start_on_folder before-CHANGE`, and say
+   there what the folder holds.
