@@ -1,10 +1,11 @@
 # Border Axle Scale
 
-A TCP server that plays a drive-over truck scale at a border crossing. You give it vehicle classes
-and scripted trucks. It turns each truck into timed hits on two weighing strips and a presence loop,
-and works out the truck's speed, axle spacing and weights from those alone. The exit barrier opens
-if the truck is within its class's limits and weighs what it declared. One that isn't can be parked
-in an inspection yard, corrected and weighed again.
+This TCP server plays a drive-over truck scale at a border crossing, where customs officers check
+what trucks weigh against what they declare. You give it vehicle classes and scripted trucks. It
+turns each truck into timed hits on two weighing strips and a presence loop, and works out the
+truck's speed, axle spacing and weights from those alone. The exit barrier opens if the truck is
+within its class's limits and weighs what it declared. Any other truck is held, and can be parked in
+an inspection yard, corrected and weighed again.
 
     queue ──► [ loop: strip 1, strip 2 ] ──► waiting bay ──► [ loop: barrier ] ──► out
                                                    │
@@ -13,34 +14,61 @@ in an inspection yard, corrected and weighed again.
 
 ## Running it
 
+Build the server, and start it:
+
     stet build
-    tmp/main --port 7000
+    tmp/main --port 7000 --manual --data tmp/demo
 
-It listens on 127.0.0.1, with no sign-in, and saves everything in `--data DIR` (`data` by default).
-It opens earlier builds' data, but once it has weighed a truck, they refuse to open its own.
-The lane runs in real time. With `--manual`, time in the lane passes only by `ADVANCE`.
+It listens on 127.0.0.1. There's no sign-in, so any caller may give any order. It saves everything
+in the folder that `--data` names, which is `data` by default. With `--manual`, time in the lane
+passes only when you send `ADVANCE`. Without it, the lane runs in real time.
 
-Connect with a client such as `nc 127.0.0.1 7000`, and type the lines that are marked `>`:
+Connect with a client such as `nc 127.0.0.1 7000`, and type what follows each `>`. The ids and
+numbers below are those of a new data folder, and `…` stands for the date and time.
 
-    > CLASS semi spacings=3000-4000,5000-7000,1200-1500 gross=36000 axle=11500 tandem=18000
+There are no classes at first, so every truck would be held. Add one, and then send a lawful truck.
+It passes, and drives out.
+
+    > CLASS semi5 spacings=3000-4200,4500-8000,1000-2100,1000-2100 gross=40000 axle=11500 tandem=18000 tridem=24000
     OK
-    > TRUCK AB-123 tare=14000 cargo=18000 axles=7000,11000,8000,8000 spacings=3600,5700,1310 speed=5 script=to:4000,stop:2000
+    > TRUCK AB-123 tare=14000 cargo=26000 axles=6000,10000,8000,8000,8000 spacings=3600,5700,1310,1310 speed=5
     OK 1
-    > ADVANCE 30000
+    > ADVANCE 60000
     OK
-    > POLL 0
-    OK 1
-    1 truck=1 plate=AB-123 declared=32000 verdict=invalid fault=stopped axle_count=4 outcome=waiting time=…
-    > REWEIGH 1
-    OK
-    > ADVANCE 30000
+    > WEIGHING 1
+    OK 1 truck=1 plate=AB-123 declared=40000 verdict=pass class=semi5 gross=40000 axles=6000,10000,8000,8000,8000 spacings=3600,5700,1310,1310 groups=1:6000,1:10000,3:24000 speed=5.0 outcome=passed time=…
+
+The next truck is 2,000 kg over the gross limit, and its rear three axles are 3,000 kg over theirs.
+It's held at the barrier, so park it in the yard. Orders name it by the number of its weighing.
+
+    > TRUCK CD-456 tare=14000 cargo=28000 axles=6000,9000,9000,9000,9000 spacings=3600,5700,1310,1310 speed=5
+    OK 2
+    > ADVANCE 60000
     OK
     > WEIGHING 2
-    OK 2 truck=1 plate=AB-123 reweigh_of=1 declared=32000 verdict=hold findings=misdeclared class=semi gross=34000 axles=7000,11000,8000,8000 spacings=3600,5700,1310 groups=1:7000,1:11000,2:16000 speed=5.0 outcome=waiting time=…
+    OK 2 truck=2 plate=CD-456 declared=42000 verdict=hold findings=gross,group:3 class=semi5 gross=42000 axles=6000,9000,9000,9000,9000 spacings=3600,5700,1310,1310 groups=1:6000,1:9000,3:27000 speed=5.0 outcome=waiting time=…
     > STATUS
-    OK lane=waiting truck=1 loop=clear barrier=down mode=auto queued=0 weighings=2
+    OK lane=waiting truck=2 loop=clear barrier=down mode=auto queued=0 weighings=2
     > DIVERT 2
     OK
+    > YARD
+    OK 1
+    2 truck=2 plate=CD-456 declared=42000 over=gross:2000,group:3:3000
+
+Take 2,000 kg off it, correct its declaration to match, and send it to be weighed again. This time
+it passes.
+
+    > RELOAD 2 axles=6000,10000,8000,8000,8000
+    OK
+    > AMEND 2 tare=14000 cargo=26000
+    OK
+    > RECALL 2
+    OK
+    > ADVANCE 60000
+    OK
+    > POLL 2
+    OK 1
+    3 truck=2 plate=CD-456 reweigh_of=2 declared=40000 verdict=pass class=semi5 gross=40000 axles=6000,10000,8000,8000,8000 spacings=3600,5700,1310,1310 groups=1:6000,1:10000,3:24000 speed=5.0 outcome=passed time=…
 
 ## The protocol
 
