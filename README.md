@@ -84,7 +84,7 @@ followed by n lines. Weights are in kg, lengths in mm, speeds in km/h and times 
 | `TURNBACK truck=ID` | Takes out a truck that hasn't had its first weighing, for good, whether it's queued, driving up or on the strips |
 | `QUEUE` | Lists the trucks that `TURNBACK truck=ID` would accept, lowest id first, as in `2 plate=B declared=40000` |
 | `ADVANCE MS` | Moves the lane ahead, by up to a day |
-| `STATUS` | Shows the lane, the loop and the barrier. From a `RELEASE n` until that truck sets off, or is reweighed or diverted, it ends with `release=n` |
+| `STATUS` | Shows the lane, the loop and the barrier. Its fields are below |
 | `WEIGHING n`, `POLL n` | Shows weighing n, or lists up to 100 that came after it |
 | `SIGNALS n` | Lists what the sensors reported for weighing n, in microseconds since the truck reached the loop |
 | `LIMITS n` | Shows the tolerance at the time of weighing n, and the class and limits that judged it |
@@ -99,13 +99,23 @@ followed by n lines. Weights are in kg, lengths in mm, speeds in km/h and times 
 | `TURNBACK n` | Frees its place, and refuses it entry for good |
 | `ACTIONS n` | Lists the orders that were accepted for it, oldest first, each with its `time`, also after it has left |
 
+**The answer to `STATUS`** has these fields, in this order.
+
+| Field | What it can be |
+|-|-|
+| `lane` | `empty`, or what its truck is doing: `approaching` the loop, `crossing` the strips, `waiting` at the barrier after its weighing, or `leaving` under the barrier |
+| `truck` | The id of the truck in the lane. It's left out if the lane is empty |
+| `loop` | `occupied` while a truck is crossing or leaving, and otherwise `clear` |
+| `barrier` | What the arm is doing: `down`, `rising`, `up` or `lowering` |
+| `mode` | The latest order to `BARRIER`: `auto`, `open` or `closed`. It starts as `auto` |
+| `queued` | How many trucks are yet to enter the lane, including recalled ones |
+| `weighings` | How many weighings there have been, which is also the latest one's number |
+| `release` | The n of a `RELEASE n`, until that truck sets off, or is reweighed or diverted. At other times it's left out |
+
 **A class's group limits** are `tandem`, for a group of two axles, and `tridem`, for three or more.
 Axles that are at most 1,800 mm apart are one group. If `CLASS` gives just one of the two, and a
 vehicle that fits its ranges could have a group that the other would limit, the answer is
-`ERR bad tandem` or `ERR bad tridem`, naming the one that's left out. That check has two limits:
-- A class that gives neither is accepted, and has no group limits.
-- A class that an earlier build saved with one forgotten stays, and that kind of group goes
-  unchecked until the class is replaced. `CLASSES` shows which limits each one has.
+`ERR bad tandem` or `ERR bad tridem`, naming the one that's left out.
 
 **A script** begins as the front axle reaches the first strip. `to:MM` drives until that axle is so
 far past the strip, in reverse if need be. `stop:MS` stands still, and `speed:KMH` changes speed.
@@ -130,7 +140,7 @@ an open barrier), `reweighed` or `diverted`.
     OK tolerance=200 class=semi5 gross=40000 axle=11500 tandem=18000 tridem=24000
 
 A group limit that the class didn't have is left out. If no class fitted, or the weighing is
-invalid, it ends after the tolerance. One from before limits were saved answers `OK unrecorded`.
+invalid, it ends after the tolerance.
 
 **A line of `YARD`** looks like this:
 
@@ -142,11 +152,16 @@ It's left out if nothing is over, no class fits, or the weighing is invalid.
 
 **Recalled trucks** enter the lane when it's empty, in the order of their recall and ahead of the
 queue. Until then they count in `queued`, but not toward its limit. Each keeps its id and crosses as
-a reweigh does, and may be held and parked again. The earlier weighing stays `diverted`.
+a reweigh does, and may be held and parked again. The earlier weighing stays `diverted`. A recall
+can't be taken back.
 
 **A truck that's turned back by its id** gets no weighing, uses up no weighing's number, and isn't
 listed by `YARD` or `ACTIONS`. Its place in the queue is free at once. If it was in the lane, the
 next truck enters as it would any empty lane, with its full time to drive up.
+
+**"For good" goes by the truck's id,** for both kinds of `TURNBACK`. Plates needn't be unique, so
+the same plate can queue again. It's then a new truck with a new id, and nothing links it to the one
+that was turned back.
 
 | `ERR` | Why |
 |-|-|
@@ -164,7 +179,30 @@ A truck has 2 to 20 axles, 600 to 20,000 mm apart, a speed of 0.1 to 200, and up
 stops of up to an hour. A weight is at most 1,000,000. A name or a plate is 1 to 32 letters, digits
 or hyphens.
 
+## Known limits
+
+- **A truck that changes speed can pass while it's over a limit.** The strips time it only while an
+  axle is between them, so its spacings can be wrong, and with them its class and groups. Its
+  weights stay right. For example, with
+
+      CLASS semi5 spacings=3000-4200,4500-8000,1000-2100,1000-2100 gross=40000 axle=11500 tandem=18000 tridem=24000
+      TRUCK A tare=14000 cargo=26000 axles=6000,7000,9000,9000,9000 spacings=3600,5700,1310,1310 speed=5
+
+  the truck is held for `group:3`. With `script=to:9800,speed:3,to:10610,speed:5`, a gap of 1,310 mm
+  is measured as 1,850, which splits the tridem, and it passes. It needn't be deliberate: slowing
+  once from 10 to 9.1 km/h can turn 1,790 mm into 1,851. A reweigh would find it out, but nothing
+  picks a truck that passed for a reweigh. The owner accepts this limit.
+- **A data file that's cut short can lose weighings.** If that happens to one after a crash, the
+  server may start without the latest weighings, and give their numbers and ids again.
+- **A class can lack group limits.** One that gives neither `tandem` nor `tridem` is accepted, and
+  its groups go unchecked. `CLASSES` shows which limits each class has.
+
 ## What's proved
+
+`stet prove` shows that the rules below hold for every truck and every sequence of orders. In short,
+a valid weight is the truck's own, and its verdict follows your limits. The barrier never lowers on
+a truck, and lets one out only if it passed or an operator let it. No truck is lost or in two
+places, and no saved weighing is ever changed.
 
 **Weights**
 - Each truck is as `TRUCK` gave it, but for the declaration or the load that an `AMEND` or a
@@ -175,7 +213,7 @@ or hyphens.
 - A truck whose script stops or reverses gets no valid weight.
 - Any other truck gets a valid weight unless it's `fast` or `unsteady`. Those go by each axle's time
   between the strips, with 50 microseconds allowed on each. This assumes that its script stays on
-  the strips. That `TRUCK` refuses any other script is only tested.
+  the strips.
 - A truck that crosses at up to 15 km/h with no script gets a valid weight and its exact spacings.
   Every reweigh or recall is such a crossing, by the same vehicle.
 
@@ -185,6 +223,7 @@ or hyphens.
   spacings fit a class, and it's within that class's gross, axle and group limits.
 - Each group is a whole run of axles that were measured at most 1,800 mm apart, and weighs their
   sum.
+- Each excess that's worked out for `over` is exact for its limit.
 - No vehicle can fit two saved classes.
 - No class is newly saved that limits one kind of group, and forgets the other although a vehicle
   that fits it could have one.
@@ -197,7 +236,7 @@ or hyphens.
 - A truck drives out only if its own weighing passed, `RELEASE` named that weighing, or the barrier
   is ordered open. No truck sets off while the barrier is ordered closed.
 - A truck drives out by a release only if that was already saved, and `STATUS` ends with a saved
-  release for as long as it stands. That it shows none at other times is only tested.
+  release for as long as it stands.
 - A waiting truck that may go does set off in any `ADVANCE` of 3 s or more.
 - A `RELEASE`, `REWEIGH` or `DIVERT` that's accepted is carried out on the weighing that it names.
 - A truck keeps its weighing for as long as it waits, and that's the one that was saved.
@@ -205,11 +244,9 @@ or hyphens.
 **The queue**
 - `TURNBACK truck=ID` is accepted exactly when that truck is still here and has no weighing. It's
   then gone: it never gets a weighing or reaches the barrier, and its id is never given again.
-- `QUEUE` finds exactly the trucks that `TURNBACK truck=ID` would accept. That its reply has one
-  line for each, lowest id first, is only tested.
+- `QUEUE` finds exactly the trucks that `TURNBACK truck=ID` would accept.
 - Every other truck keeps its turn. A queued truck never enters the lane ahead of an earlier one, or
-  of a recalled one. Recalled trucks enter from the front of their own line. That a recall joins the
-  back of that line is only tested.
+  of a recalled one. Recalled trucks enter from the front of their own line.
 
 **The yard**
 - Every truck is in just one place: queued, recalled, in the lane, parked or gone. It goes only by
@@ -228,7 +265,7 @@ or hyphens.
 - Weighings are numbered from 1 with no gaps. Each is saved with the truck's signals, and is the
   verdict on them by the classes and the tolerance of that time.
 - Each new weighing is saved with that tolerance and the class that judged it, if any did. Those
-  alone give the same verdict again. That `LIMITS` shows them as they were saved is only tested.
+  alone give the same verdict again.
 - A weighing has an outcome exactly when its truck is no longer waiting. It's `passed` only for a
   pass. It's `released` only by `RELEASE`, `waved` only by `BARRIER open`, `reweighed` only by
   `REWEIGH`, and `diverted` only by `DIVERT` or `AUTODIVERT on`.
@@ -236,50 +273,62 @@ or hyphens.
   or leaves a weighing unrecorded. That's also checked on every change, which isn't saved if it
   fails.
 
-## Where the proofs stop
-
-- **A truck that changes speed can pass while it's over a limit.** The strips time it only while an
-  axle is between them, so its spacings can be wrong, and with them its class and groups. Its
-  weights stay right. For example, with
-
-      CLASS semi5 spacings=3000-4200,4500-8000,1000-2100,1000-2100 gross=40000 axle=11500 tandem=18000 tridem=24000
-      TRUCK A tare=14000 cargo=26000 axles=6000,7000,9000,9000,9000 spacings=3600,5700,1310,1310 speed=5
-
-  the truck is held for `group:3`. With `script=to:9800,speed:3,to:10610,speed:5`, a gap of 1,310 mm
-  is measured as 1,850, which splits the tridem, and it passes. It needn't be deliberate: slowing
-  once from 10 to 9.1 km/h can turn 1,790 mm into 1,851. A reweigh would find it out, but nothing
-  picks a truck that passed for a reweigh. The owner accepts this limit.
-- The proofs begin at a parsed request, or a tick of the clock, and end at the saved data. But for
-  the release in `STATUS`, they don't cover what a reply says, such as which weighings `POLL` lists.
-- They don't show that trucks get as far as a weighing. That `TRUCK` and `REWEIGH` are accepted when
-  they should be, and that the next truck enters an empty lane and gets across, is only tested.
+**Where the proofs stop**
+- They begin at a parsed request, or a tick of the clock, and end at the saved data. But for the
+  release in `STATUS`, they don't cover what a reply says.
+- They don't show that trucks get as far as a weighing.
 - They start from an empty data folder, and trust the store to give back what it was given. Few of
-  their facts are checked again when the data is read. If a data file is cut short after a crash,
-  the server may start without the latest weighings, and give their numbers and ids again.
+  their facts are checked again when the data is read.
 - They're about changes that finish. One that panics saves nothing, but isn't ruled out.
 
 ## What's only tested
 
-- The speed that's reported, the times and spacings of a truck that has a script, whether a truck is
-  called `stopped` or `reversed`, which `fault` it gets if several apply, and the axle count of an
-  invalid weighing.
-- That the barrier's arm comes down when no truck may go: after a truck has left, for one that's
-  held, or when it's ordered closed. The proofs say only which trucks drive out.
-- That short steps of time add up, as the clock's ticks have to.
-- Which `findings` a hold lists, and the `class` that's named. Which class and limits `over` goes
-  by, though each excess is proved exact for its limit.
-- That `ACTIONS` lists the oldest first.
-- Whether a `TURNBACK truck=ID` that's refused is `missing` or `gone`, and that the next truck gets
-  its full time to drive up.
-- Which forgotten limit a refused class is told of.
-- That earlier builds' data still opens.
-- The protocol, callers who act at once, keeping time, and that a weighing which a caller has seen,
-  a turnback, the yard and its actions survive a crash or a power failure.
+`stet test --scripts` tries the rest on examples and random inputs. In short, that's how requests
+are read and replies are written, that trucks keep moving and keep time, and that the data survives
+a crash.
 
-src/commands.tests plays random days, with changing classes and trucks of two to seven axles that
-stop, reverse and change speed, and are parked, corrected, recalled and turned back. It compares
-every weighing and its limits, the release in `STATUS`, the queue, the yard and the actions with the
-model in src/model.tests.
+**Weights and verdicts**
+- The tests check the speed that's reported, and the times and spacings of a truck with a script.
+- They check whether a truck is called `stopped` or `reversed`, which `fault` it gets if several
+  apply, and the axle count of an invalid weighing.
+- They check which `findings` a hold lists, which `class` is named, and which class and limits
+  `over` goes by.
+
+**The lane**
+- `TRUCK` and `REWEIGH` are accepted when they should be, and `TRUCK` refuses a script that leaves
+  the strips.
+- The next truck enters an empty lane and gets across. After a turnback, it gets its full time to
+  drive up.
+- A recalled truck joins the back of the line of recalled trucks.
+- The barrier's arm comes down when no truck may go: after a truck has left, for one that's held, or
+  when it's ordered closed.
+- The lane keeps real time, and short steps of time add up to the same as one long one.
+
+**Requests and replies**
+- Each request is read as it was sent, also when callers act at once, and each reply has the form
+  that's given above.
+- `POLL` lists the right weighings, `QUEUE` has one line for each truck with the lowest id first,
+  and `ACTIONS` lists the oldest first.
+- `LIMITS` shows the limits as they were saved, and `STATUS` shows no release unless one stands.
+- A refusal gives the right reason, such as `missing` or `gone` for `TURNBACK truck=ID`, or which
+  limit a class forgot.
+
+**Saved data**
+- A weighing that a caller has seen, a turnback, the yard and its actions survive a crash or a power
+  failure.
+- Earlier builds' data still opens.
+
+## Data from earlier builds
+
+The server opens the data that earlier builds saved, with these differences.
+- A weighing from before limits were saved answers `LIMITS` with `OK unrecorded`.
+- A class that was saved with one group limit forgotten stays, and that kind of group goes unchecked
+  until you replace the class. Look for those with `CLASSES`. Sending the same class again is
+  refused.
+- A truck that was diverted before there was a yard is gone.
+
+You can't go back: once this build has weighed a truck, builds from before limits were saved refuse
+to open its data.
 
 ## The code
 
@@ -287,5 +336,14 @@ In src/, a truck (trucks.stet) makes signals (sensors.stet), which scale.stet me
 verdicts.stet judges by classes.stet and groups.stet. lane.stet joins those to barrier.stet,
 yard.stet has a parked truck's stay, and state.stet saves it all. None of them waits or reads a
 clock. talk.stet passes requests from protocol.stet to commands.stet and queries.stet, and
-realtime.stet moves the lane. Every change goes through commands.stet. accuracy.stet has the proofs
-that tie the scale's readings to the real truck, and terms/ has the terms that claims use.
+realtime.stet moves the lane. Every change goes through commands.stet.
+
+The claims in state.stet and commands.stet use the terms that src/terms/ defines. accuracy.stet has
+the proofs that tie the scale's readings to the real truck.
+
+A module's own tests are beside it. Those in src/scenes/ run the whole server on a simulated network
+and disk, with a file for each subject, and the scripts in test/ run the built one.
+src/commands.tests plays random days, with changing classes and trucks of two to seven axles that
+stop, reverse and change speed, and are parked, corrected, recalled and turned back. It compares
+every weighing and its limits, the release in `STATUS`, the queue, the yard and the actions with the
+model in src/model.tests.
