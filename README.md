@@ -200,9 +200,9 @@ or hyphens.
 ## What's proved
 
 `stet prove` shows that the rules below hold for every truck and every sequence of orders. In short,
-a valid weight is the truck's own, and its verdict follows your limits. The barrier never lowers on
-a truck, and lets one out only if it passed or an operator let it. No truck is lost or in two
-places, and no saved weighing is ever changed.
+a valid weight is the truck's own, and it's judged by the class that its measured spacings fit. The
+barrier never lowers on a truck, and lets one out only if it passed or an operator let it. No order
+loses a truck, puts one in two places, or changes a saved weighing.
 
 **Weights**
 - Each truck is as `TRUCK` gave it, but for the declaration or the load that an `AMEND` or a
@@ -305,8 +305,8 @@ a crash.
 - The lane keeps real time, and short steps of time add up to the same as one long one.
 
 **Requests and replies**
-- Each request is read as it was sent, also when callers act at once, and each reply has the form
-  that's given above.
+- Each request is read as it was sent, and each reply has the form that's given above.
+- When callers act at once, their orders take effect one at a time.
 - `POLL` lists the right weighings, `QUEUE` has one line for each truck with the lowest id first,
   and `ACTIONS` lists the oldest first.
 - `LIMITS` shows the limits as they were saved, and `STATUS` shows no release unless one stands.

@@ -7,7 +7,7 @@ import ./requests { semi5 }
 
 with scenarios
 
-// This is the limit that README.md gives under "Where the proofs stop", and not a rule to keep.
+// This is the limit that README.md gives under "Known limits", and not a rule to keep.
 test "slowing between two axles hides a tridem, until the truck is reweighed" {
   with_server(() => {
     truck = "TRUCK A tare=14000 cargo=26000 axles=6000,7000,9000,9000,9000 "
